@@ -1,0 +1,88 @@
+// What can be measured, and what each measurement would read at a given position.
+
+import ./plane { Point, Vector, bearing, distance, shortest_turn }
+
+// Within these sizes, the products of squares that a fit needs can't overflow an F64.
+pub const largest_number = 1e30
+pub const smallest_length = 1e-30
+
+// An F64 has about 16 digits. If an expected error were a smaller share than this of the numbers
+// that it's about, rounding would look like a conflict.
+const finest_share = 1e-13
+
+pub type Quantity =
+  | range(Point)         // The distance between the position and a landmark.
+  | bearing_to(Point)    // The bearing of a landmark, as seen from the position.
+  | bearing_from(Point)  // The bearing of the position, as seen from a landmark.
+  | angle(Point, Point)  // The clockwise turn from one landmark to another, seen from the position.
+
+// `sigma` is the expected error, as one standard deviation in the same unit as `value`.
+pub data Observation { quantity: Quantity, value: F64, sigma: F64 }
+
+pub table Flaw      | description: Str {
+  out_of_range      | "has a number that isn't finite, or is beyond 1e30"
+  negative_distance | "has a negative distance"
+  sigma_too_small   | "has an expected error that isn't positive, or would be lost in rounding"
+  same_landmark     | "is an angle between two landmarks that are in the same place"
+}
+
+// Returns the reason that an observation can't be used, if there is one.
+pub fn Observation.flaw(self) -> Flaw? {
+  (first, second) = @quantity.landmarks()
+  numbers = [first.x, first.y, second.x, second.y, @value, @sigma]
+  if not numbers.all(number => number.abs() <= largest_number) { return :out_of_range }
+  if @quantity is :range(_) and @value < 0.0 { return :negative_distance }
+
+  full_scale = if @quantity is :range(_) { first.length() + @value } else { 360.0 }
+  if is_negligible(@sigma, full_scale) { return :sigma_too_small }
+  if @quantity is :angle(_, _) and is_negligible(distance(first, second), first.length()) {
+    return :same_landmark
+  }
+
+  none
+}
+
+fn is_negligible(amount: F64, beside: F64) -> Bool {
+  amount < smallest_length or amount < beside * finest_share
+}
+
+// Returns what was measured, less what would be measured at `position`.
+pub fn Observation.residual(self, position: Point) -> F64 {
+  expected = @quantity.value_at(position)
+  if @quantity is :range(_) { return @value - expected }
+
+  // The value's turns come off first, so that they can't change how the difference is rounded.
+  shortest_turn(shortest_turn(@value) - expected)
+}
+
+// Returns an angle's two landmarks, or any other quantity's one landmark twice.
+pub fn Quantity.landmarks(self) -> (Point, Point) {
+  match self {
+    :range(landmark) | :bearing_to(landmark) | :bearing_from(landmark) => (landmark, landmark)
+    :angle(from, to) => (from, to)
+  }
+}
+
+pub fn Quantity.value_at(self, position: Point) -> F64 {
+  match self {
+    :range(landmark) => distance(position, landmark)
+    :bearing_to(landmark) => bearing(position, landmark)
+    :bearing_from(landmark) => bearing(landmark, position)
+    :angle(from, to) => bearing(position, to) - bearing(position, from)
+  }
+}
+
+// Returns how fast the quantity grows as the position moves. On the landmark of a bearing or an
+// angle, where there's no direction to measure, it isn't finite.
+pub fn Quantity.gradient_at(self, position: Point) -> Vector {
+  match self {
+    // On its landmark a range grows equally in every direction, so any will do.
+    :range(landmark) => (position - landmark).normalize() else Vector { x: 1.0, y: 0.0 }
+    :bearing_to(landmark) | :bearing_from(landmark) => bearing_gradient(position - landmark)
+    :angle(from, to) => bearing_gradient(position - to) - bearing_gradient(position - from)
+  }
+}
+
+fn bearing_gradient(offset: Vector) -> Vector {
+  Vector { x: offset.y, y: -offset.x } * (1.0 / offset.length_squared()).to_degrees()
+}
