@@ -36,3 +36,9 @@ pub fn true_value(quantity: Quantity, position: Point) -> F64 {
 fn compass(eye: Point, target: Point) -> F64 {
   (90.0 - (target.y - eye.y).atan2(target.x - eye.x).to_degrees()).floor_mod(360.0)
 }
+
+// Whether these are the same points, in any order.
+pub fn are_at(found: [Point], wanted: [Point], tolerance: F64 = 1e-6) -> Bool {
+  found.size == wanted.size
+    and wanted.all(point => found.any(other => (other - point).length() <= tolerance))
+}
