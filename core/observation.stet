@@ -86,3 +86,23 @@ pub fn Quantity.gradient_at(self, position: Point) -> Vector {
 fn bearing_gradient(offset: Vector) -> Vector {
   Vector { x: offset.y, y: -offset.x } * (1.0 / offset.length_squared()).to_degrees()
 }
+
+// Returns a length that's typical of the scene, and large enough to step by at its coordinates.
+pub fn scene_span(observations: [Observation]) -> F64 {
+  require not observations.is_empty()
+
+  (hub, _) = observations[0].quantity.landmarks()
+  var span = max(hub.length() * 1e-6, smallest_length)
+  for observation in observations {
+    (first, second) = observation.quantity.landmarks()
+    reach = if observation.quantity is :range(_) {
+      observation.value + observation.sigma
+    } else {
+      0.0
+    }
+
+    span = max(span, max(distance(hub, first), distance(hub, second)) + reach)
+  }
+
+  span
+}

@@ -1,0 +1,109 @@
+// Weighted least squares: moves a position downhill to where it fits the observations best.
+
+import ./observation { Observation, scene_span }
+import ./plane { Point, Vector }
+
+// Most fits take under ten steps. One that's sliding off to infinity might never finish.
+const most_steps = 200
+
+// A fit is finished when a step could only gain about as much as rounding does.
+const least_gain = 1e-14
+
+pub data Fit { position: Point, chi_square: F64 }
+
+// Returns the sum of the squared residuals, each in units of its expected error.
+pub fn chi_square_at(observations: [Observation], position: Point) -> F64 {
+  var total = 0.0
+  for observation in observations {
+    total += (observation.residual(position) / observation.sigma).powi(2)
+  }
+
+  total
+}
+
+// Returns the best fit that's downhill from `start`, or none if `start` is on a sighted landmark.
+pub fn refine(observations: [Observation], start: Point) -> Fit? {
+  require not observations.is_empty()
+
+  // These are Gauss-Newton steps, each kept to a distance at which the last ones proved reliable.
+  var here = try Valley.at(observations, start)
+  var reach = scene_span(observations)
+  for _ in 0..most_steps {
+    across = here.steep.best_step(reach)
+    along = here.shallow.best_step(reach)
+    promised = here.steep.gain(across) + here.shallow.gain(along)
+    if promised <= least_gain * (1.0 + here.chi_square) { break }
+
+    goal = here.chi_square - promised / 4.0
+    target = here.position + here.steep.direction * across + here.shallow.direction * along
+    stride = max(across.abs(), along.abs())
+    reach = stride / 4.0
+    if step_to(observations, target, goal, stride) is some(there) {
+      if there.chi_square <= goal { reach = stride * 2.0 }
+      if there.chi_square < here.chi_square { here = there }
+    }
+  }
+
+  Fit { position: here.position, chi_square: here.chi_square }
+}
+
+// A straight step along a narrow, curved valley climbs its wall, as when a tape is combined with a
+// compass. So a step that misses its goal drops back to the floor before it's judged.
+fn step_to(observations: [Observation], target: Point, goal: F64, reach: F64) -> Valley? {
+  there = try Valley.at(observations, target)
+  if there.chi_square <= goal { return there }
+  Valley.at(observations, target + there.steep.direction * there.steep.best_step(reach))
+}
+
+// The shape of chi-square near a position, if each observation is taken to be linear there. Along
+// these two perpendicular axes the normal equations are independent, so no matrix has to be
+// inverted, and a weak axis keeps its digits beside a far stronger one.
+pub data Valley { position: Point, chi_square: F64, steep: Axis, shallow: Axis }
+
+// Moving by t in this direction adds `stiffness * t² - 2 * pull * t` to chi-square.
+pub data Axis { direction: Vector, stiffness: F64, pull: F64 }
+
+// One observation's part in the fit, in units of its expected error.
+data Row { gradient: Vector, residual: F64 }
+
+pub fn Valley.at(observations: [Observation], position: Point) -> Valley? {
+  rows = observations.map(observation => Row {
+    gradient: observation.quantity.gradient_at(position) / observation.sigma,
+    residual: observation.residual(position) / observation.sigma,
+  })
+
+  var xx = 0.0, xy = 0.0, yy = 0.0, chi_square = 0.0
+  for row in rows {
+    xx += row.gradient.x * row.gradient.x
+    xy += row.gradient.x * row.gradient.y
+    yy += row.gradient.y * row.gradient.y
+    chi_square += row.residual.powi(2)
+  }
+
+  if not (xx + yy + chi_square).is_finite() { return none }
+  tilt = (2.0 * xy).atan2(xx - yy) / 2.0
+  steepest = Vector { x: tilt.cos(), y: tilt.sin() }
+  Valley {
+    position,
+    chi_square,
+    steep: Axis.of(rows, steepest),
+    shallow: Axis.of(rows, steepest.perpendicular()),
+  }
+}
+
+fn Axis.of(rows: [Row], direction: Vector) -> Axis {
+  var stiffness = 0.0, pull = 0.0
+  for row in rows {
+    slope = row.gradient.dot(direction)
+    stiffness += slope * slope
+    pull += slope * row.residual
+  }
+
+  Axis { direction, stiffness, pull }
+}
+
+fn Axis.best_step(self, reach: F64) -> F64 {
+  if @stiffness == 0.0 { 0.0 } else { min(@pull.abs() / @stiffness, reach).copysign(@pull) }
+}
+
+fn Axis.gain(self, step: F64) -> F64 { step * (2.0 * @pull - @stiffness * step) }
