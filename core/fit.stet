@@ -9,7 +9,16 @@ const most_steps = 200
 // A fit is finished when a step could only gain about as much as rounding does.
 const least_gain = 1e-14
 
-pub data Fit { position: Point, chi_square: F64 }
+// A position, and the shape of chi-square near it if each observation is taken to be linear. Along
+// these two perpendicular axes the normal equations are independent, so no matrix has to be
+// inverted, and a weak axis keeps its digits beside a far stronger one.
+pub data Fit { position: Point, chi_square: F64, steep: Axis, shallow: Axis }
+
+// Moving by t in this direction adds `stiffness * t² - 2 * pull * t` to chi-square.
+pub data Axis { direction: Vector, stiffness: F64, pull: F64 }
+
+// One observation's part in the fit, in units of its expected error.
+data Row { gradient: Vector, residual: F64 }
 
 // Returns the sum of the squared residuals, each in units of its expected error.
 pub fn chi_square_at(observations: [Observation], position: Point) -> F64 {
@@ -26,7 +35,7 @@ pub fn refine(observations: [Observation], start: Point) -> Fit? {
   require not observations.is_empty()
 
   // These are Gauss-Newton steps, each kept to a distance at which the last ones proved reliable.
-  var here = try Valley.at(observations, start)
+  var here = try Fit.at(observations, start)
   var reach = scene_span(observations)
   for _ in 0..most_steps {
     across = here.steep.best_step(reach)
@@ -44,29 +53,18 @@ pub fn refine(observations: [Observation], start: Point) -> Fit? {
     }
   }
 
-  Fit { position: here.position, chi_square: here.chi_square }
+  here
 }
 
 // A straight step along a narrow, curved valley climbs its wall, as when a tape is combined with a
 // compass. So a step that misses its goal drops back to the floor before it's judged.
-fn step_to(observations: [Observation], target: Point, goal: F64, reach: F64) -> Valley? {
-  there = try Valley.at(observations, target)
+fn step_to(observations: [Observation], target: Point, goal: F64, reach: F64) -> Fit? {
+  there = try Fit.at(observations, target)
   if there.chi_square <= goal { return there }
-  Valley.at(observations, target + there.steep.direction * there.steep.best_step(reach))
+  Fit.at(observations, target + there.steep.direction * there.steep.best_step(reach))
 }
 
-// The shape of chi-square near a position, if each observation is taken to be linear there. Along
-// these two perpendicular axes the normal equations are independent, so no matrix has to be
-// inverted, and a weak axis keeps its digits beside a far stronger one.
-pub data Valley { position: Point, chi_square: F64, steep: Axis, shallow: Axis }
-
-// Moving by t in this direction adds `stiffness * t² - 2 * pull * t` to chi-square.
-pub data Axis { direction: Vector, stiffness: F64, pull: F64 }
-
-// One observation's part in the fit, in units of its expected error.
-data Row { gradient: Vector, residual: F64 }
-
-pub fn Valley.at(observations: [Observation], position: Point) -> Valley? {
+fn Fit.at(observations: [Observation], position: Point) -> Fit? {
   rows = observations.map(observation => Row {
     gradient: observation.quantity.gradient_at(position) / observation.sigma,
     residual: observation.residual(position) / observation.sigma,
@@ -83,7 +81,7 @@ pub fn Valley.at(observations: [Observation], position: Point) -> Valley? {
   if not (xx + yy + chi_square).is_finite() { return none }
   tilt = (2.0 * xy).atan2(xx - yy) / 2.0
   steepest = Vector { x: tilt.cos(), y: tilt.sin() }
-  Valley {
+  Fit {
     position,
     chi_square,
     steep: Axis.of(rows, steepest),
