@@ -1,0 +1,89 @@
+// Finds every place that fits a set of observations about as well as the best one does.
+
+import ./fit { Fit, chi_square_at, refine }
+import ./locus { crossings, footholds }
+import ./observation { Observation, Quantity, scene_span }
+import ./plane { Point, distance }
+
+// A plausible position is near every observation's locus, so crossing a few varied ones finds it,
+// and crossing every pair would take cubic time. Those few are the panel.
+pub const usual_panel_size = 8
+
+// Returns the distinct fits whose chi-square is within `margin` of the least, best first.
+pub fn best_fits(
+  observations: [Observation],
+  margin: F64,
+  panel_size: Size = usual_panel_size,
+) -> List<Fit> {
+  require not observations.is_empty()
+
+  members = panel(observations, panel_size)
+  span = scene_span(observations)
+  var starts = List<Point>()
+  for rank, member in members {
+    for other in members[..rank] {
+      starts += crossings(observations[other], observations[member])
+    }
+
+    starts += footholds(observations[member], span)
+  }
+
+  best_fits_from(observations, starts, margin)
+}
+
+// The same, among the fits that are downhill from `starts`.
+pub fn best_fits_from(observations: [Observation], starts: [Point], margin: F64) -> List<Fit> {
+  require not observations.is_empty()
+
+  fits = starts.filter_map(start => refine(observations, start)).sorted_by(fit => fit.chi_square)
+  var distinct = List<Fit>()
+  for fit in fits {
+    if fit.chi_square > fits[0].chi_square + margin { break }
+    if not distinct.any(better => is_same_place(observations, better, fit)) { distinct.push(fit) }
+  }
+
+  distinct
+}
+
+// Two fits are different places if there's a ridge between them. The ridge can be very low, so that
+// mirror images stay apart even when their ellipses overlap.
+fn is_same_place(observations: [Observation], better: Fit, worse: Fit) -> Bool {
+  gap = better.position - worse.position
+  gap_in_sigmas = gap.length() * max(better.shallow.stiffness, worse.shallow.stiffness).sqrt()
+  if gap_in_sigmas <= 1e-3 { return true }
+
+  ceiling = worse.chi_square + 1e-9 * (1.0 + worse.chi_square)
+  [0.25, 0.5, 0.75].all(
+    share => chi_square_at(observations, worse.position + gap * share) <= ceiling
+  )
+}
+
+// Returns the indexes of up to `size` observations, each as unlike those before it as possible, so
+// that a thousand repeats of one measurement can't crowd out the one that crosses them.
+pub fn panel(observations: [Observation], size: Size) -> List<Int> {
+  var members = List<Int>(), novelty = List.filled(observations.size, F64.infinity())
+  for _ in 0..min(size, observations.size) {
+    newest = novelty.find_max_by(amount => amount) else panic("there's an observation left to pick")
+    members.push(newest)
+    for index, observation in observations {
+      novelty[index] =
+        min(novelty[index], separation(observation.quantity, observations[newest].quantity))
+    }
+
+    novelty[newest] = -1.0
+  }
+
+  members
+}
+
+// Returns how far apart two quantities' landmarks are. It's 0 if they measure the same thing, and
+// infinite if they're of different kinds.
+pub fn separation(a: Quantity, b: Quantity) -> F64 {
+  match (a, b) {
+    (:range(p), :range(q)) => distance(p, q)
+    (:bearing_to(p) | :bearing_from(p), :bearing_to(q) | :bearing_from(q)) => distance(p, q)
+    (:angle(p, q), :angle(r, s)) =>
+      min(distance(p, r) + distance(q, s), distance(p, s) + distance(q, r))
+    else => F64.infinity()
+  }
+}
