@@ -1,0 +1,133 @@
+// How well a fit is pinned down: its error ellipse, or that no ellipse would hold it.
+//
+// Throughout, `sigmas` is the radius of the confidence region, in standard deviations.
+
+import ./fit { Fit, chi_square_at }
+import ./locus { Locus }
+import ./observation { Observation, scene_span, smallest_length }
+import ./plane { Point, Vector, bearing, distance, heading }
+
+// `bearing` is that of the major axis, in degrees from 0 up to 180.
+pub data Ellipse { center: Point, semi_major: F64, semi_minor: F64, bearing: F64 }
+
+pub fn Ellipse.contains(self, point: Point) -> Bool {
+  axis = heading(@bearing)
+  offset = point - @center
+  (axis.dot(offset) / @semi_major).hypot(axis.cross(offset) / @semi_minor) <= 1.0
+}
+
+// Returns the ellipse of the least squares covariance, with corrections that only matter where the
+// observations are far from linear across it. The fit mustn't be dependent.
+pub fn error_ellipse(observations: [Observation], fit: Fit, sigmas: F64) -> Ellipse {
+  contours = observations.map(observation => Contour.of(observation, fit))
+  bend = Spread.of(contours.map(contour => (contour.blurred_curvature(sigmas), contour.weight)))
+  wobble = Spread.of(contours.map(contour => (contour.tilt_sigma, contour.weight)))
+
+  // Where circles only touch, the linear ellipse is endless, but they soon curve apart.
+  linear_length = sigmas / fit.shallow.stiffness.sqrt()
+  parting_length = (2.0 * sigmas / bend.squares.sqrt()).sqrt()
+  semi_major = min(linear_length, parting_length)
+
+  // A long, thin region bows along a circle or fans out along a ray, and would leave a straight
+  // ellipse of the linear width.
+  linear_width = sigmas / fit.steep.stiffness.sqrt()
+  bow = bend.mean * semi_major.powi(2) / 2.0
+  fan = wobble.mean * semi_major
+  Ellipse {
+    center: fit.position,
+    semi_major,
+    semi_minor: min(linear_width.hypot(bow).hypot(fan), semi_major),
+    bearing: bearing(Point.zero(), fit.shallow.direction).floor_mod(180.0),
+  }
+}
+
+// Whether all the observations describe one line or circle, as far as their errors can tell. That
+// covers repeated measurements, sightings along one line, and a resection's "danger circle".
+pub fn is_dependent(observations: [Observation], fit: Fit, sigmas: F64) -> Bool {
+  contours = observations.map(observation => Contour.of(observation, fit))
+  tilts = Spread.of(contours.map(contour => (contour.tilt, 1.0 / contour.tilt_sigma.powi(2))))
+
+  var least_curvature = -F64.infinity(), most_curvature = F64.infinity()
+  for contour in contours {
+    least_curvature = max(least_curvature, contour.curvature - sigmas * contour.curvature_sigma)
+    most_curvature = min(most_curvature, contour.curvature + sigmas * contour.curvature_sigma)
+  }
+
+  tilts.squares <= sigmas.powi(2) and least_curvature <= most_curvature
+}
+
+// Whether a fit could as well be at any greater distance, as when nothing but small angles were
+// measured.
+pub fn runs_off(observations: [Observation], fit: Fit, sigmas: F64) -> Bool {
+  var hub = Point.zero()
+  for observation in observations {
+    (first, second) = observation.quantity.landmarks()
+    hub += (first + second) / (2.0 * F64(observations.size))
+  }
+
+  // A fit that's among the landmarks has to get clear of them, however near the hub it is.
+  outward = (fit.position - hub).normalize() else return false
+  stride = max(distance(hub, fit.position), scene_span(observations))
+  [1.0, 10.0, 1e6].all(strides => {
+    farther = fit.position + outward * (stride * strides)
+    chi_square_at(observations, farther) <= fit.chi_square + sigmas.powi(2)
+  })
+}
+
+// The curve through a fit along which one observation's quantity stays the same.
+data Contour {
+  weight: F64,      // Its share of the fit's steep stiffness.
+  tilt: F64,        // Its angle to the fit's shallow axis, in radians.
+  curvature: F64,   // How sharply it bends toward the fit's steep axis.
+  tilt_sigma: F64,  // How much the observation's expected error could change those two.
+  curvature_sigma: F64,
+}
+
+// An error in a range doesn't turn its circle, so this only allows for rounding.
+const range_tilt_sigma = 1e-9
+
+fn Contour.of(observation: Observation, fit: Fit) -> Contour {
+  gradient = observation.quantity.gradient_at(fit.position)
+  across = gradient.dot(fit.steep.direction)
+  along = gradient.dot(fit.shallow.direction)
+  straight = Contour {
+    weight: (across / observation.sigma).powi(2),
+    tilt: (if across < 0.0 { -along } else { along }).atan2(across.abs()),
+    curvature: 0.0,
+    tilt_sigma: observation.sigma.to_radians(),
+    curvature_sigma: 0.0,
+  }
+
+  match observation.quantity {
+    :bearing_to(_) | :bearing_from(_) => straight
+    :range(landmark) => Contour {
+      ..straight,
+      curvature: -across / max(distance(landmark, fit.position), smallest_length),
+      tilt_sigma: range_tilt_sigma,
+    }
+    :angle(from, to) => {
+      circle = Locus.of_angle(from, to, observation.quantity.value_at(fit.position))
+      inward = circle.normal - (fit.position - circle.anchor) * circle.curvature
+      Contour {
+        ..straight,
+        curvature: circle.curvature * inward.dot(fit.steep.direction),
+        curvature_sigma: 2.0 * straight.tilt_sigma / distance(from, to),
+      }
+    }
+  }
+}
+
+// A circle that's smaller than its own error is a blot, which bends no more sharply than its edge.
+fn Contour.blurred_curvature(self, sigmas: F64) -> F64 {
+  if @weight == 0.0 { return 0.0 }
+  @curvature / (1.0 + @curvature.abs() * sigmas / @weight.sqrt())
+}
+
+// A weighted mean, and the weighted sum of the squared differences from it.
+data Spread { mean: F64, squares: F64 }
+
+fn Spread.of(samples: [(F64, F64)]) -> Spread {
+  total_weight = samples.sum(((_, weight)) => weight)
+  mean = samples.sum(((value, weight)) => value * (weight / total_weight))
+  Spread { mean, squares: samples.sum(((value, weight)) => weight * (value - mean).powi(2)) }
+}

@@ -1,0 +1,72 @@
+import ./fit { refine }
+import ./observation { Quantity }
+import ./scenes { at, exact, observed }
+
+const origin = Point { x: 0.0, y: 0.0 }
+
+fn fit_near(observations: [Observation], start: Point) -> Fit {
+  refine(observations, start) else panic("the start is on a landmark")
+}
+
+fn standard_ellipse(observations: [Observation], start: Point) -> Ellipse {
+  error_ellipse(observations, fit_near(observations, start), 1.0)
+}
+
+fn are_dependent(quantities: [Quantity], position: Point) -> Bool {
+  observations = quantities.map(quantity => exact(quantity, position))
+  is_dependent(observations, fit_near(observations, position), 2.0)
+}
+
+test "a range and a bearing to one landmark give the textbook ellipse" {
+  observations = [observed(:range(origin), 100.0, 0.5), observed(:bearing_from(origin), 210.0, 0.1)]
+  ellipse = standard_ellipse(observations, at(-50.0, -80.0))
+  expect ellipse.semi_major.is_near(0.5, 1e-6)
+
+  // This is 0.1 degrees of a circle of radius 100.
+  expect ellipse.semi_minor.is_near(0.17453, 1e-5)
+  expect ellipse.bearing.is_near(30.0, 1e-6)
+}
+
+test "two ranges that cross at 60 degrees give the textbook ellipse" {
+  observations = [observed(:range(origin), 100.0), observed(:range(at(100.0, 0.0)), 100.0)]
+  ellipse = standard_ellipse(observations, at(50.0, 80.0))
+  expect ellipse.semi_major.is_near(0.14142, 1e-5)  // This is sigma / (√2 sin 30°).
+  expect ellipse.semi_minor.is_near(0.08165, 1e-5)  // This is sigma / (√2 cos 30°).
+  expect ellipse.bearing.is_near(90.0, 1e-6)
+}
+
+test "where circles touch, the ellipse ends where chi-square has risen by 1" {
+  observations = [observed(:range(origin), 30.0), observed(:range(at(100.0, 0.0)), 70.0)]
+  ellipse = standard_ellipse(observations, at(30.0, 0.0))
+  expect chi_square_at(observations, at(29.97, ellipse.semi_major)).is_near(1.0, 0.02)
+}
+
+test "the ellipse of a tape and a compass holds the arc that they allow" {
+  observations = [observed(:range(origin), 100.0, 0.001), observed(:bearing_from(origin), 0.0, 2.0)]
+  ellipse = standard_ellipse(observations, at(0.0, 100.0))
+  expect ellipse.contains(heading(1.5) * 100.0) and not ellipse.contains(heading(2.1) * 100.0)
+}
+
+test "observations of one line or circle are dependent" {
+  expect are_dependent([:range(origin), :range(origin)], at(3.0, 4.0))
+  expect are_dependent([:bearing_to(origin), :bearing_from(at(6.0, 8.0))], at(3.0, 4.0))
+  expect are_dependent([:bearing_to(origin), :angle(origin, at(-3.0, -4.0))], at(3.0, 4.0))
+
+  // All of these points are 5 from the origin.
+  left_angle = Quantity.angle(at(-5.0, 0.0), at(0.0, 5.0))
+  expect are_dependent([left_angle, :angle(at(0.0, 5.0), at(4.0, 3.0))], at(3.0, -4.0))
+  expect are_dependent([left_angle, :range(origin)], at(3.0, -4.0))
+}
+
+test "curves that cross or only touch are independent" {
+  expect not are_dependent([:bearing_to(origin), :bearing_to(at(1.0, 0.0))], at(0.0, 100.0))
+  expect not are_dependent([:range(origin), :range(at(6.0, 8.0))], at(3.0, 4.0))
+  expect not are_dependent([:range(origin), :bearing_to(at(5.0, 9.0))], at(5.0, 0.0))
+}
+
+test "a fit runs off if its angles are too small to tell from none" {
+  quantities: List<Quantity> = [:angle(origin, at(1.0, 0.0)), :angle(origin, at(0.0, 1.0))]
+  (position, is_too_far) = each((at(30.0, 40.0), false), (at(3000.0, 4000.0), true))
+  observations = quantities.map(quantity => exact(quantity, position))
+  expect runs_off(observations, fit_near(observations, position), 2.0) == is_too_far
+}
