@@ -24,17 +24,25 @@ pub data Report { verdict: Verdict, used: List<Int>, rejected: List<Int> }
 
 // A list of fixes has the best first.
 pub type Verdict =
+  // One position fits the observations that were used.
   | unique(Fix)
-  | ambiguous(List<Fix>)  // Several positions fit, such as a pair of mirror images.
-  | underdetermined       // There are too few independent observations.
-  | conflicting           // No position fits the observations.
+  // Several positions fit them, such as a pair of mirror images.
+  | ambiguous(List<Fix>)
+  // The observations conflict, and more than one of them could be to blame, so none is rejected.
+  // Each fix says which one it leaves out.
+  | disputed(List<Fix>)
+  // The observations conflict, and dropping one doesn't settle where the position is.
+  | conflicting
+  // There are too few independent observations.
+  | underdetermined
 
 // A plausible position.
 pub data Fix {
   position: Point,
   ellipse: Ellipse,
-  residuals: List<Residual>,  // There's one for every observation, in the order they were given.
-  chi_square: F64,            // The sum of the squares of the residuals' `sigmas`.
+  residuals: List<Residual>,  // Every observation has one, at its own index, even if it's left out.
+  left_out: Int?,  // The index of the observation that this fit does without, if there is one.
+  chi_square: F64,  // The sum of the other residuals' squared `sigmas`.
 }
 
 // What was measured, less what would be measured at the fix. `amount` is a length or degrees, and
@@ -76,19 +84,31 @@ pub fn solve(observations: [Observation], options: Options = Options {}) -> Repo
     if given.flaw() is some(flaw) { fail InvalidObservation { index, flaw } }
   }
 
-  Report {
-    verdict: verdict_on(observations, options),
-    used: List.filled_by(observations.size, index => index),
-    rejected: [],
+  verdict = verdict_on(observations, options)
+  culprit = verdict.culprit()
+  var used = List<Int>(), rejected = List<Int>()
+  for index in 0..observations.size {
+    if culprit == index { rejected.push(index) } else { used.push(index) }
   }
+
+  Report { verdict, used, rejected }
 }
 
 // Returns all of a verdict's positions, as for drawing them on a map.
 pub fn Verdict.fixes(self) -> List<Fix> {
   match self {
     :unique(fix) => [fix]
-    :ambiguous(fixes) => fixes
+    :ambiguous(fixes) | :disputed(fixes) => fixes
     :underdetermined | :conflicting => []
+  }
+}
+
+// Returns the index of the observation that every fix leaves out, if there is one.
+fn Verdict.culprit(self) -> Int? {
+  match self {
+    :unique(fix) => fix.left_out
+    :ambiguous(fixes) => fixes[0].left_out
+    :disputed(_) | :conflicting | :underdetermined => none
   }
 }
 
@@ -96,7 +116,9 @@ fn verdict_on(observations: [Observation], options: Options) -> Verdict {
   match judge.weigh(observations, options) {
     :located(candidates) => {
       fixes = candidates.map(candidate => Fix.of(observations, candidate))
-      if fixes is [only] { :unique(only) } else { :ambiguous(fixes) }
+      if fixes is [only] { return :unique(only) }
+      is_blame_settled = fixes.all(fix => fix.left_out == fixes[0].left_out)
+      if is_blame_settled { :ambiguous(fixes) } else { :disputed(fixes) }
     }
     :underdetermined => :underdetermined
     :conflicting => :conflicting
@@ -112,6 +134,7 @@ fn Fix.of(observations: [Observation], candidate: judge.Candidate) -> Fix {
       amount = given.residual(fit.position)
       Residual { amount, sigmas: amount / given.sigma }
     }),
+    left_out: candidate.left_out,
     chi_square: fit.chi_square,
   }
 }

@@ -1,9 +1,9 @@
-// Decides which fits are plausible positions.
+// Decides which fits are plausible positions, and whether an observation has to be dropped.
 
 import ./chi_square { rise_at_confidence, tail_probability }
 import ./fit { Fit }
 import ./observation { Observation }
-import ./search { best_fits, separation }
+import ./search { best_fits, best_fits_from, panel, separation, usual_panel_size }
 import ./uncertainty { Ellipse, error_ellipse, is_dependent, runs_off }
 
 pub type Probability = F64 where 0.0 < it < 1.0
@@ -23,17 +23,30 @@ fn Options.margin(self) -> F64 { -2.0 * @false_alarm_rate.ln() }
 
 pub type Finding = located(List<Candidate>) | underdetermined | conflicting
 
-pub data Candidate { fit: Fit, ellipse: Ellipse }
+// `left_out` is the index of the observation that the fit had to do without, if there is one.
+pub data Candidate { fit: Fit, ellipse: Ellipse, left_out: Int? }
 
-pub fn weigh(observations: [Observation], options: Options) -> Finding {
+// A fit that hasn't yet been found to be a definite position.
+data Trial { fit: Fit, left_out: Int? }
+
+pub fn weigh(
+  observations: [Observation],
+  options: Options,
+  panel_size: Size = usual_panel_size,
+) -> Finding {
   if measure_one_thing(observations) { return :underdetermined }
 
-  fits = best_fits(observations, options.margin())
-  plausible = fits.filter(fit => is_consistent(fit, observations.size, options))
-  if plausible.is_empty() { return :conflicting }
-
-  candidates = pin_down(observations, plausible, options)
-  if candidates.is_empty() { :underdetermined } else { :located(candidates) }
+  fits = best_fits(observations, options.margin(), panel_size)
+  consistent = fits.filter(fit => is_consistent(fit, observations.size, options))
+  if consistent.is_empty() {
+    trials = drop_each_in_turn(observations, fits, options, panel_size)
+    candidates = without_lesser_suspects(pin_down(observations, trials, options))
+    if candidates.is_empty() { :conflicting } else { :located(candidates) }
+  } else {
+    trials = consistent.map(fit => Trial { fit, left_out: none })
+    candidates = pin_down(observations, trials, options)
+    if candidates.is_empty() { :underdetermined } else { :located(candidates) }
+  }
 }
 
 fn measure_one_thing(observations: [Observation]) -> Bool {
@@ -43,16 +56,78 @@ fn measure_one_thing(observations: [Observation]) -> Bool {
 
 // Whether the expected errors of `count` observations can explain what's left over at a fit.
 fn is_consistent(fit: Fit, count: Size, options: Options) -> Bool {
-  // The position uses up two degrees of freedom, but two curves that miss still have a gap to
+  // A position uses up two degrees of freedom, but two curves that miss still leave a gap to
   // explain.
   tail_probability(fit.chi_square, max(count - 2, 1)) >= options.false_alarm_rate
 }
 
-// Returns the fits that are definite positions. None is, if a whole line or circle fits too.
-fn pin_down(observations: [Observation], fits: [Fit], options: Options) -> List<Candidate> {
+// Returns the consistent fits that leave out one observation, best first, as far as they rival the
+// best. `compromises` are the best fits to all of the observations.
+fn drop_each_in_turn(
+  observations: [Observation],
+  compromises: [Fit],
+  options: Options,
+  panel_size: Size,
+) -> List<Trial> {
+  require observations.size >= 2
+
+  // If the culprit isn't on the panel, there's no need for a new search. The answer is near where
+  // the panel alone puts it, or if the blunder is slight, near the compromise.
+  margin = options.margin()
+  members = panel(observations, panel_size)
+  panel_fits = best_fits(members.map(index => observations[index]), margin, panel_size)
+  leads = (panel_fits + compromises).map(fit => fit.position)
+
+  var trials = List<Trial>()
+  for index in 0..observations.size {
+    rest = without(observations, index)
+    fits = if members.has(index) {
+      best_fits(rest, margin, panel_size)
+    } else {
+      best_fits_from(rest, leads, margin)
+    }
+
+    for fit in fits {
+      if is_consistent(fit, rest.size, options) { trials.push(Trial { fit, left_out: index }) }
+    }
+  }
+
+  trials.sort_by(trial => trial.fit.chi_square)
+  trials.filter(trial => trial.fit.chi_square <= trials[0].fit.chi_square + margin)
+}
+
+// Returns the trials that are definite positions. None is, if a whole line or circle fits too.
+fn pin_down(observations: [Observation], trials: [Trial], options: Options) -> List<Candidate> {
   sigmas = options.sigmas()
-  if fits.any(fit => is_dependent(observations, fit, sigmas)) { return [] }
-  fits
-    .filter(fit => not runs_off(observations, fit, sigmas))
-    .map(fit => Candidate { fit, ellipse: error_ellipse(observations, fit, sigmas) })
+  var candidates = List<Candidate>()
+  for trial in trials {
+    Trial { fit, left_out } = trial
+    used = without(observations, left_out)
+    if is_dependent(used, fit, sigmas) { return [] }
+    if runs_off(used, fit, sigmas) { continue }
+    candidates.push(Candidate { fit, ellipse: error_ellipse(used, fit, sigmas), left_out })
+  }
+
+  candidates
+}
+
+// Dropping almost anything resolves a slight conflict. A worse choice of what to drop is only worth
+// reporting if it leads somewhere else.
+fn without_lesser_suspects(best_first: [Candidate]) -> List<Candidate> {
+  var kept = List<Candidate>()
+  for candidate in best_first {
+    is_covered = kept.any(better => {
+      better.left_out != candidate.left_out and better.ellipse.contains(candidate.fit.position)
+    })
+
+    if not is_covered { kept.push(candidate) }
+  }
+
+  kept
+}
+
+fn without(observations: [Observation], left_out: Int?) -> List<Observation> {
+  var rest = copy observations
+  if left_out is some(index) { _ = rest.remove(index) }
+  rest
 }
