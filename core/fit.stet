@@ -17,6 +17,21 @@ pub data Fit { position: Point, chi_square: F64, steep: Axis, shallow: Axis }
 // Moving by t in this direction adds `stiffness * t² - 2 * pull * t` to chi-square.
 pub data Axis { direction: Vector, stiffness: F64, pull: F64 }
 
+// Returns how much chi-square rises from a fit to the valley's floor at `offset` from it. The
+// valley may curve, so its floor is looked for to either side.
+pub fn Fit.rise_at(self, observations: [Observation], offset: Vector) -> F64 {
+  sideways = offset.perpendicular().normalize_or_zero()
+  var position = @position + offset
+  var lowest = chi_square_at(observations, position)
+  for _ in 0..4 {
+    position += sideways
+      * Axis.of(rows_at(observations, position), sideways).best_step(offset.length())
+    lowest = lowest.min_ignoring_nan(chi_square_at(observations, position))
+  }
+
+  lowest - @chi_square
+}
+
 // One observation's part in the fit, in units of its expected error.
 data Row { gradient: Vector, residual: F64 }
 
@@ -64,12 +79,15 @@ fn step_to(observations: [Observation], target: Point, goal: F64, reach: F64) ->
   Fit.at(observations, target + there.steep.direction * there.steep.best_step(reach))
 }
 
-fn Fit.at(observations: [Observation], position: Point) -> Fit? {
-  rows = observations.map(observation => Row {
+fn rows_at(observations: [Observation], position: Point) -> List<Row> {
+  observations.map(observation => Row {
     gradient: observation.quantity.gradient_at(position) / observation.sigma,
     residual: observation.residual(position) / observation.sigma,
   })
+}
 
+fn Fit.at(observations: [Observation], position: Point) -> Fit? {
+  rows = rows_at(observations, position)
   var xx = 0.0, xy = 0.0, yy = 0.0, chi_square = 0.0
   for row in rows {
     xx += row.gradient.x * row.gradient.x

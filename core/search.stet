@@ -50,12 +50,13 @@ pub fn best_fits_from(observations: [Observation], starts: [Point], margin: F64)
 fn is_same_place(observations: [Observation], better: Fit, worse: Fit) -> Bool {
   gap = better.position - worse.position
   gap_in_sigmas = gap.length() * max(better.shallow.stiffness, worse.shallow.stiffness).sqrt()
-  if gap_in_sigmas <= 1e-3 { return true }
 
-  ceiling = worse.chi_square + 1e-9 * (1.0 + worse.chi_square)
-  [0.25, 0.5, 0.75].all(
-    share => chi_square_at(observations, worse.position + gap * share) <= ceiling
-  )
+  // Far from the origin, rounding stops fits a little short of the place that they're heading for.
+  rounding_in_sigmas = 4.0 * F64.epsilon() * worse.position.length() * worse.steep.stiffness.sqrt()
+  if gap_in_sigmas <= 1e-3 + min(rounding_in_sigmas, 1.0) { return true }
+
+  least_ridge = 1e-9 * (1.0 + worse.chi_square)
+  [0.5, 0.25, 0.75, 0.05].all(share => worse.rise_at(observations, gap * share) <= least_ridge)
 }
 
 // Returns the indexes of up to `size` observations, each as unlike those before it as possible, so

@@ -43,3 +43,20 @@ test "a ray that starts just outside a circle is fitted at its landmark" {
   found = places([observed(:range(origin), 10.0), observed(:bearing_from(landmark), 80.0)])
   expect are_at(found, [landmark])
 }
+
+test "a saddle in a narrow, curved valley isn't a place" {
+  found =
+    places([observed(:range(at(20.0, 0.0)), 20.09, 0.48), observed(:range(origin), 40.02, 0.01)])
+  expect found.size == 2 and found.all(point => point.y.abs() > 2.0)
+}
+
+test "rounding at a map grid's coordinates doesn't split a place in two" {
+  corner = at(500_000.0, 5_000_000.0)
+  found = places([
+    observed(:range(corner + at(0.0, 40.0)), 19.8913381, 0.1395176),
+    observed(:angle(corner + at(40.0, 40.0), corner + at(20.0, 40.0)), 341.5620267, 0.0166413),
+    observed(:range(corner + at(0.0, 40.0)), 20.0476053, 0.0726133),
+  ])
+
+  expect are_at(found, [corner + at(0.0, 20.0), corner + at(20.0, 40.0)], 0.1)
+}
