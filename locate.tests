@@ -188,3 +188,29 @@ test "a lower false alarm rate tolerates a larger misfit" {
   expect solve(observations).rejected == [5]
   expect solve(observations, Options { false_alarm_rate: 1e-6 }).rejected.is_empty()
 }
+
+test "an ellipse doesn't collapse on a landmark that two angles share" {
+  corner = point(40.0, 0.0)
+  report = solve([
+    angle(point(40.0, 40.0), corner, 76.1106538, 5.0),
+    angle(point(0.0, 40.0), corner, 108.75853, 5.0),
+    angle(point(0.0, 40.0), point(20.0, 40.0), 23.475226, 5.0),
+  ])
+
+  expect report.verdict is :unique(fix) and fix.ellipse.semi_major > 10.0
+}
+
+test "a second position near the landmarks is returned, however loosely it's held" {
+  report = solve([
+    angle(point(39.8, 17.2), point(20.5, 57.3), 353.5, 5.0),
+    bearing_from(point(65.1, -27.4), 313.2, 5.0),
+  ])
+
+  expect report.verdict is :ambiguous(fixes)
+    and fixes.any(fix => fix.ellipse.contains(point(-43.1, 87.8)))
+}
+
+test "an angle that's too distant to change at all leaves a range underdetermined" {
+  remote = range(point(1e30, -1e30), 2.0, 1e18)
+  expect solve([angle(point(1.0, 1.0), origin, 2.0, 2.0), remote]).verdict is :underdetermined
+}

@@ -47,8 +47,6 @@ pub fn chi_square_at(observations: [Observation], position: Point) -> F64 {
 
 // Returns the best fit that's downhill from `start`, or none if `start` is on a sighted landmark.
 pub fn refine(observations: [Observation], start: Point) -> Fit? {
-  require not observations.is_empty()
-
   // These are Gauss-Newton steps, each kept to a distance at which the last ones proved reliable.
   var here = try Fit.at(observations, start)
   var reach = scene_span(observations)

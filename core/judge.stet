@@ -105,7 +105,8 @@ fn pin_down(observations: [Observation], trials: [Trial], options: Options) -> L
     used = without(observations, left_out)
     if is_dependent(used, fit, sigmas) { return [] }
     if runs_off(used, fit, sigmas) { continue }
-    candidates.push(Candidate { fit, ellipse: error_ellipse(used, fit, sigmas), left_out })
+    ellipse = error_ellipse(used, fit, sigmas) else return []
+    candidates.push(Candidate { fit, ellipse, left_out })
   }
 
   candidates

@@ -87,11 +87,20 @@ fn bearing_gradient(offset: Vector) -> Vector {
   Vector { x: offset.y, y: -offset.x } * (1.0 / offset.length_squared()).to_degrees()
 }
 
+// Returns the mean of the landmarks.
+pub fn scene_center(observations: [Observation]) -> Point {
+  var center = Point.zero()
+  for observation in observations {
+    (first, second) = observation.quantity.landmarks()
+    center += (first + second) / (2.0 * F64(observations.size))
+  }
+
+  center
+}
+
 // Returns a length that's typical of the scene, and large enough to step by at its coordinates.
 pub fn scene_span(observations: [Observation]) -> F64 {
-  require not observations.is_empty()
-
-  (hub, _) = observations[0].quantity.landmarks()
+  hub = scene_center(observations)
   var span = max(hub.length() * 1e-6, smallest_length)
   for observation in observations {
     (first, second) = observation.quantity.landmarks()

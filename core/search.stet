@@ -15,8 +15,6 @@ pub fn best_fits(
   margin: F64,
   panel_size: Size = usual_panel_size,
 ) -> List<Fit> {
-  require not observations.is_empty()
-
   members = panel(observations, panel_size)
   span = scene_span(observations)
   var starts = List<Point>()
@@ -33,8 +31,6 @@ pub fn best_fits(
 
 // The same, among the fits that are downhill from `starts`.
 pub fn best_fits_from(observations: [Observation], starts: [Point], margin: F64) -> List<Fit> {
-  require not observations.is_empty()
-
   fits = starts.filter_map(start => refine(observations, start)).sorted_by(fit => fit.chi_square)
   var distinct = List<Fit>()
   for fit in fits {

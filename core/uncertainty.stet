@@ -4,7 +4,7 @@
 
 import ./fit { Fit, chi_square_at }
 import ./locus { Locus }
-import ./observation { Observation, scene_span, smallest_length }
+import ./observation { Observation, scene_center, scene_span, smallest_length }
 import ./plane { Point, Vector, bearing, distance, heading }
 
 // `bearing` is that of the major axis, in degrees from 0 up to 180.
@@ -17,16 +17,14 @@ pub fn Ellipse.contains(self, point: Point) -> Bool {
 }
 
 // Returns the ellipse of the least squares covariance, with corrections that only matter where the
-// observations are far from linear across it. The fit mustn't be dependent.
-pub fn error_ellipse(observations: [Observation], fit: Fit, sigmas: F64) -> Ellipse {
+// observations are far from linear across it. It's none if nothing bounds it.
+pub fn error_ellipse(observations: [Observation], fit: Fit, sigmas: F64) -> Ellipse? {
   contours = observations.map(observation => Contour.of(observation, fit))
   bend = Spread.of(contours.map(contour => (contour.blurred_curvature(sigmas), contour.weight)))
   wobble = Spread.of(contours.map(contour => (contour.tilt_sigma, contour.weight)))
 
-  // Where circles only touch, the linear ellipse is endless, but they soon curve apart.
-  linear_length = sigmas / fit.shallow.stiffness.sqrt()
-  parting_length = (2.0 * sigmas / bend.squares.sqrt()).sqrt()
-  semi_major = min(linear_length, parting_length)
+  semi_major = half_length(observations, fit, bend, sigmas)
+  if not semi_major.is_finite() { return none }
 
   // A long, thin region bows along a circle or fans out along a ray, and would leave a straight
   // ellipse of the linear width.
@@ -39,6 +37,25 @@ pub fn error_ellipse(observations: [Observation], fit: Fit, sigmas: F64) -> Elli
     semi_minor: min(linear_width.hypot(bow).hypot(fan), semi_major),
     bearing: bearing(Point.zero(), fit.shallow.direction).floor_mod(180.0),
   }
+}
+
+// Where circles only touch, the linear ellipse is endless, but they soon curve apart.
+fn half_length(observations: [Observation], fit: Fit, bend: Spread, sigmas: F64) -> F64 {
+  linear_length = sigmas / fit.shallow.stiffness.sqrt()
+  var parting_length = max((2.0 * sigmas / bend.squares.sqrt()).sqrt(), smallest_length)
+
+  // That's too short beside a sighted landmark, where a sighting soon loses its weight. So it's
+  // only believed if chi-square really has risen at both ends.
+  while parting_length < linear_length {
+    end = fit.shallow.direction * parting_length
+    if [end, -end].all(offset => fit.rise_at(observations, offset) >= 0.7 * sigmas.powi(2)) {
+      return parting_length
+    }
+
+    parting_length *= 1.2
+  }
+
+  linear_length
 }
 
 // Whether all the observations describe one line or circle, as far as their errors can tell. That
@@ -56,21 +73,13 @@ pub fn is_dependent(observations: [Observation], fit: Fit, sigmas: F64) -> Bool 
   tilts.squares <= sigmas.powi(2) and least_curvature <= most_curvature
 }
 
-// Whether a fit could as well be at any greater distance, as when nothing but small angles were
-// measured.
+// Whether a fit is far outside the scene and could as well be at any greater distance. From far
+// enough away all landmarks line up, so small angles always have such a fit.
 pub fn runs_off(observations: [Observation], fit: Fit, sigmas: F64) -> Bool {
-  var hub = Point.zero()
-  for observation in observations {
-    (first, second) = observation.quantity.landmarks()
-    hub += (first + second) / (2.0 * F64(observations.size))
-  }
-
-  // A fit that's among the landmarks has to get clear of them, however near the hub it is.
-  outward = (fit.position - hub).normalize() else return false
-  stride = max(distance(hub, fit.position), scene_span(observations))
-  [1.0, 10.0, 1e6].all(strides => {
-    farther = fit.position + outward * (stride * strides)
-    chi_square_at(observations, farther) <= fit.chi_square + sigmas.powi(2)
+  hub = scene_center(observations)
+  outward = fit.position - hub
+  outward.length() > 10.0 * scene_span(observations) and [2.0, 10.0, 1e6].all(factor => {
+    chi_square_at(observations, hub + outward * factor) <= fit.chi_square + sigmas.powi(2)
   })
 }
 

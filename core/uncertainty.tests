@@ -10,6 +10,7 @@ fn fit_near(observations: [Observation], start: Point) -> Fit {
 
 fn standard_ellipse(observations: [Observation], start: Point) -> Ellipse {
   error_ellipse(observations, fit_near(observations, start), 1.0)
+    else panic("the ellipse is endless")
 }
 
 fn are_dependent(quantities: [Quantity], position: Point) -> Bool {
