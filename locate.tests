@@ -214,3 +214,15 @@ test "an angle that's too distant to change at all leaves a range underdetermine
   remote = range(point(1e30, -1e30), 2.0, 1e18)
   expect solve([angle(point(1.0, 1.0), origin, 2.0, 2.0), remote]).verdict is :underdetermined
 }
+
+test "a suspect with a huge ellipse doesn't hide the others, whichever comes first" {
+  sightings = [
+    bearing_from(point(57.03222, 52.73099), 308.4201, 0.35809),
+    bearing_from(point(79.01344, 74.29764), 280.42342, 0.00001),
+    bearing_from(point(93.5415, 68.78325), 281.49454, 0.27696),
+  ]
+
+  first = each(0..3)
+  report = solve(List.filled_by(3, index => sightings[(first + index) % 3]))
+  expect report.verdict is :disputed(fixes) and fixes.size == 3
+}

@@ -118,13 +118,19 @@ fn without_lesser_suspects(best_first: [Candidate]) -> List<Candidate> {
   var kept = List<Candidate>()
   for candidate in best_first {
     is_covered = kept.any(better => {
-      better.left_out != candidate.left_out and better.ellipse.contains(candidate.fit.position)
+      better.left_out != candidate.left_out and better.agrees_with(candidate)
     })
 
     if not is_covered { kept.push(candidate) }
   }
 
   kept
+}
+
+// It has to go both ways, or dropping a vital observation would give an ellipse so large that it
+// hid the other suspects.
+fn Candidate.agrees_with(self, other: Candidate) -> Bool {
+  @ellipse.contains(other.fit.position) and other.ellipse.contains(@fit.position)
 }
 
 fn without(observations: [Observation], left_out: Int?) -> List<Observation> {
