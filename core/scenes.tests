@@ -1,5 +1,6 @@
 // Helpers that the tests share.
 
+import random { Rng }
 import ./observation { Observation, Quantity }
 import ./plane { Point }
 
@@ -42,3 +43,84 @@ pub fn are_at(found: [Point], wanted: [Point], tolerance: F64 = 1e-6) -> Bool {
   found.size == wanted.size
     and wanted.all(point => found.any(other => (other - point).length() <= tolerance))
 }
+
+// Noisy observations, and the position that they were made at.
+pub data Scene { truth: Point, observations: List<Observation> }
+
+pub fn random_point(edit rng: Rng) -> Point {
+  at(200.0 * rng.float() - 100.0, 200.0 * rng.float() - 100.0)
+}
+
+// The expected errors run from 0.01 to 1, so tapes and rough compasses get mixed.
+pub fn noisy(edit rng: Rng, quantity: Quantity, position: Point) -> Observation {
+  sigma = F64(10).pow(-2.0 * rng.float())
+  value = true_value(quantity, position) + sigma * rng.normal()
+  observed(quantity, if quantity is :range(_) { value.abs() } else { value }, sigma)
+}
+
+pub fn random_scene(edit rng: Rng, count: Size) -> Scene {
+  truth = random_point(edit rng)
+  var observations = List<Observation>()
+  for _ in 0..count {
+    landmark = random_point(edit rng)
+    quantity: Quantity = match rng.below(4) {
+      0 => :range(landmark)
+      1 => :bearing_to(landmark)
+      2 => :bearing_from(landmark)
+      else => :angle(landmark, random_point(edit rng))
+    }
+
+    observations.push(noisy(edit rng, quantity, truth))
+  }
+
+  Scene { truth, observations }
+}
+
+// Puts one observation out by between 15 and 150 sigmas, and returns its index.
+pub fn Scene.blunder(edit self, edit rng: Rng) -> Int {
+  culprit = rng.below(@observations.size)
+  edit observation = @observations[culprit]
+  observation.value += observation.sigma * 15.0 * F64(10).pow(rng.float())
+  culprit
+}
+
+pub fn true_residual(observation: Observation, position: Point) -> F64 {
+  difference = observation.value - true_value(observation.quantity, position)
+  if observation.quantity is :range(_) {
+    difference
+  } else {
+    (difference + 180.0).floor_mod(360.0) - 180.0
+  }
+}
+
+pub fn true_chi_square(observations: [Observation], position: Point, left_out: Int? = none) -> F64 {
+  var total = 0.0
+  for index, observation in observations {
+    if left_out != index {
+      total += (true_residual(observation, position) / observation.sigma).powi(2)
+    }
+  }
+
+  total
+}
+
+// On a grid this small, landmarks often repeat, line up, or share a circle with the position.
+pub fn grid_scene(edit rng: Rng, count: Size) -> Scene {
+  truth = grid_point(edit rng)
+  var observations = List<Observation>()
+  while observations.size < count {
+    (landmark, other) = (grid_point(edit rng), grid_point(edit rng))
+    quantity: Quantity = match rng.below(3) {
+      0 => :range(landmark)
+      1 if landmark != truth => :bearing_to(landmark)
+      2 if landmark != truth and other != truth and other != landmark => :angle(landmark, other)
+      else => continue
+    }
+
+    observations.push(exact(quantity, truth))
+  }
+
+  Scene { truth, observations }
+}
+
+fn grid_point(edit rng: Rng) -> Point { at(F64(rng.below(3)), F64(rng.below(3))) * 20.0 }
