@@ -80,18 +80,43 @@ pub fn angle(from: Point, to: Point, degrees: F64, sigma: F64) -> Observation {
 // Finds the positions that the observations allow. It fails at the first one that has a flaw.
 pub fn solve(observations: [Observation], options: Options = Options {}) -> Report
     fails InvalidObservation {
+  // Only a flaw is refused, and the refusal names it.
+  claim fails == observations.any(given => given.flaw() is not none)
+  claim if fails InvalidObservation { index, flaw } { observations[index].flaw() == flaw }
+
+  // Every observation is listed exactly once, and nothing else is.
+  claim if succeeds {
+    every index in 0..observations.size { result.used.has(index) != result.rejected.has(index) }
+  }
+
+  claim if succeeds { result.used.size + result.rejected.size == observations.size }
+
+  // At most one is rejected, and only in exchange for a position.
+  claim if succeeds { result.rejected.size <= min(1, result.verdict.fixes().size) }
+
+  // Outside a dispute, a fix leaves out an observation exactly when it's listed as rejected.
+  claim if succeeds and result.verdict is not :disputed(_) {
+    every fix in result.verdict.fixes() { fix.left_out == result.rejected.first() }
+  }
+
+  claim if succeeds {
+    every fix in result.verdict.fixes() { fix.residuals.size == observations.size }
+  }
+
+  claim if succeeds and result.verdict is :ambiguous(fixes) | :disputed(fixes) { fixes.size >= 2 }
+  claim if succeeds and observations.size < 2 { result.verdict is :underdetermined }
+
   for index, given in observations {
     if given.flaw() is some(flaw) { fail InvalidObservation { index, flaw } }
   }
 
   verdict = verdict_on(observations, options)
   culprit = verdict.culprit()
-  var used = List<Int>(), rejected = List<Int>()
-  for index in 0..observations.size {
-    if culprit == index { rejected.push(index) } else { used.push(index) }
+  Report {
+    verdict,
+    used: indexes_except(observations.size, culprit),
+    rejected: if culprit is some(index) { [index] } else { [] },
   }
-
-  Report { verdict, used, rejected }
 }
 
 // Returns all of a verdict's positions, as for drawing them on a map.
@@ -112,7 +137,38 @@ fn Verdict.culprit(self) -> Int? {
   }
 }
 
+fn indexes_except(count: Size, skipped: Int?) -> List<Int> {
+  claim every index: Int {
+    result.has(index) == (0 <= index < count and skipped != index)
+  }
+
+  claim result.size == if skipped is some(index) and 0 <= index < count { count - 1 } else { count }
+
+  var indexes = List<Int>()
+  for next in 0..count {
+    invariant every index: Int {
+      indexes.has(index) == (0 <= index < next and skipped != index)
+    }
+
+    invariant indexes.size
+      == if skipped is some(index) and 0 <= index < next { next - 1 } else { next }
+
+    if skipped != next { indexes.push(next) }
+  }
+
+  indexes
+}
+
 fn verdict_on(observations: [Observation], options: Options) -> Verdict {
+  claim every fix in result.fixes() {
+    if fix.left_out is some(index) { 0 <= index < observations.size }
+  }
+
+  claim every fix in result.fixes() { fix.residuals.size == observations.size }
+  claim if result is :ambiguous(fixes) | :disputed(fixes) { fixes.size >= 2 }
+  claim if result is :ambiguous(fixes) { fixes.all(fix => fix.left_out == fixes[0].left_out) }
+  claim if observations.size < 2 { result is :underdetermined }
+
   match judge.weigh(observations, options) {
     :located(candidates) => {
       fixes = candidates.map(candidate => Fix.of(observations, candidate))

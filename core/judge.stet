@@ -34,6 +34,12 @@ pub fn weigh(
   options: Options,
   panel_size: Size = usual_panel_size,
 ) -> Finding {
+  claim if observations.size < 2 { result is :underdetermined }
+  claim if result is :located(candidates) {
+    not candidates.is_empty()
+      and candidates.all(found => can_leave_out(observations, found.left_out))
+  }
+
   if measure_one_thing(observations) { return :underdetermined }
 
   fits = best_fits(observations, options.margin(), panel_size)
@@ -71,6 +77,8 @@ fn drop_each_in_turn(
 ) -> List<Trial> {
   require observations.size >= 2
 
+  claim result.all(trial => can_leave_out(observations, trial.left_out))
+
   // If the culprit isn't on the panel, there's no need for a new search. The answer is near where
   // the panel alone puts it, or if the blunder is slight, near the compromise.
   margin = options.margin()
@@ -80,6 +88,8 @@ fn drop_each_in_turn(
 
   var trials = List<Trial>()
   for index in 0..observations.size {
+    invariant trials.all(trial => can_leave_out(observations, trial.left_out))
+
     rest = without(observations, index)
     fits = if members.has(index) {
       best_fits(rest, margin, panel_size)
@@ -88,6 +98,8 @@ fn drop_each_in_turn(
     }
 
     for fit in fits {
+      invariant trials.all(trial => can_leave_out(observations, trial.left_out))
+
       if is_consistent(fit, rest.size, options) { trials.push(Trial { fit, left_out: index }) }
     }
   }
@@ -98,6 +110,8 @@ fn drop_each_in_turn(
 
 // Returns the trials that are definite positions. None is, if a whole line or circle fits too.
 fn pin_down(observations: [Observation], trials: [Trial], options: Options) -> List<Candidate> {
+  claim result.all(found => trials.any(trial => trial.left_out == found.left_out))
+
   sigmas = options.sigmas()
   var candidates = List<Candidate>()
   for trial in trials {
@@ -115,6 +129,8 @@ fn pin_down(observations: [Observation], trials: [Trial], options: Options) -> L
 // Dropping almost anything resolves a slight conflict. A worse choice of what to drop is only worth
 // reporting if it leads somewhere else.
 fn without_lesser_suspects(best_first: [Candidate]) -> List<Candidate> {
+  claim result.all(found => best_first.any(given => given.left_out == found.left_out))
+
   var kept = List<Candidate>()
   for candidate in best_first {
     is_covered = kept.any(better => {
@@ -137,4 +153,8 @@ fn without(observations: [Observation], left_out: Int?) -> List<Observation> {
   var rest = copy observations
   if left_out is some(index) { _ = rest.remove(index) }
   rest
+}
+
+spec fn can_leave_out(observations: [Observation], left_out: Int?) -> Bool {
+  if left_out is some(index) { 0 <= index < observations.size } else { true }
 }

@@ -28,6 +28,13 @@ pub table Flaw      | description: Str {
 
 // Returns the reason that an observation can't be used, if there is one.
 pub fn Observation.flaw(self) -> Flaw? {
+  claim if result is none { @value.is_finite() and @sigma.is_finite() and @sigma > 0.0 }
+  claim if result is none {
+    @quantity.landmarks().0.is_finite() and @quantity.landmarks().1.is_finite()
+  }
+
+  claim if result is none and @quantity is :range(_) { @value >= 0.0 }
+
   (first, second) = @quantity.landmarks()
   numbers = [first.x, first.y, second.x, second.y, @value, @sigma]
   if not numbers.all(number => number.abs() <= largest_number) { return :out_of_range }

@@ -17,6 +17,8 @@ pub fn heading(degrees: F64) -> Vector {
 
 // Takes whole turns off an angle, which leaves it above -180 and at most 180.
 pub fn shortest_turn(degrees: F64) -> F64 {
+  tested claim if degrees.is_finite() { -180.0 < result <= 180.0 }
+
   if -180.0 < degrees <= 180.0 { return degrees }
   clockwise = degrees.floor_mod(360.0)
   if clockwise > 180.0 { clockwise - 360.0 } else { clockwise }
