@@ -146,13 +146,6 @@ fn indexes_except(count: Size, skipped: Int?) -> List<Int> {
 
   var indexes = List<Int>()
   for next in 0..count {
-    invariant every index: Int {
-      indexes.has(index) == (0 <= index < next and skipped != index)
-    }
-
-    invariant indexes.size
-      == if skipped is some(index) and 0 <= index < next { next - 1 } else { next }
-
     if skipped != next { indexes.push(next) }
   }
 

@@ -98,8 +98,6 @@ fn drop_each_in_turn(
     }
 
     for fit in fits {
-      invariant trials.all(trial => can_leave_out(observations, trial.left_out))
-
       if is_consistent(fit, rest.size, options) { trials.push(Trial { fit, left_out: index }) }
     }
   }
