@@ -1,7 +1,7 @@
 # Notes
 
 ## Open questions
-- **What if dropping any of several observations resolves a conflict?** Three ranges with one blunder are like that, since any two of them agree. Picking one would be a guess, so the verdict is `disputed`, nothing is rejected, and each position names the observation that it leaves out.
+- **What if dropping any of several observations resolves a conflict?** Three ranges with one blunder are like that, since any two of them agree. Picking one would be a guess, so the verdict is `disputed`, nothing is rejected, and each position names the observation that it leaves out. But if the choices lead to the same place, each inside the other's ellipse, the observation whose removal helps most is rejected.
 - **What is "used" when there's no position?** An observation is rejected only when it's singled out as the cause of a conflict. All the others are listed as used, whatever the verdict.
 - **Where is an angle measured?** At the unknown point, between two landmarks, as with a sextant. An angle that's turned at a landmark can be given as a bearing from it.
 
@@ -12,3 +12,14 @@
 4. Each of my observations is listed exactly once, as used or rejected, and has a residual at every position.
 5. Bearings a full turn apart mean the same thing.
 6. I never get a position that its observations contradict, and none of them is rejected unless that resolves a conflict.
+
+## Other rules
+- Observations conflict when no position passes a chi-square test at `false_alarm_rate`. The test is on their total, so among hundreds of sound observations, one that's a few sigmas out is still used.
+- Curves that miss each other by no more than their errors explain give a position in the gap.
+- A second position is plausible if it passes that test too, and its chi-square is within `-2 ln(false_alarm_rate)` of the best, which is 13.8 by default.
+- Mirror images are both returned even if their ellipses overlap. Those that tie come in no promised order.
+- Independence is judged by the expected errors, at the options' `confidence`. By default, two bearings that are good to 1° have to cross at more than about 3.5°.
+- Repeats of one measurement are underdetermined, even if they disagree.
+- If one way of resolving a conflict leaves too few independent observations, the verdict is `conflicting`, since the position could then be anywhere along a curve.
+- From far enough away all landmarks line up, so small angles always fit there. A fit that's over ten times the scene's span away, and could as well be at any greater distance, isn't a position. If there's no other, the verdict is `underdetermined`.
+- A position may be on a sighted landmark, if the other observations put it there.
