@@ -30,7 +30,10 @@ pub table Flaw      | description: Str {
 pub fn Observation.flaw(self) -> Flaw? {
   claim if result is none { @value.is_finite() and @sigma.is_finite() and @sigma > 0.0 }
   claim if result is none {
-    @quantity.landmarks().0.is_finite() and @quantity.landmarks().1.is_finite()
+    match @quantity {
+      :range(landmark) | :bearing_to(landmark) | :bearing_from(landmark) => landmark.is_finite()
+      :angle(from, to) => from.is_finite() and to.is_finite()
+    }
   }
 
   claim if result is none and @quantity is :range(_) { @value >= 0.0 }
