@@ -24,6 +24,21 @@ test "an ellipse holds the true position 95% of the time" {
   expect 554 <= held <= 586 and false_alarms <= 3
 }
 
+// The bounds are about three standard deviations from 20% of 400.
+test "sound observations are taken for a conflict as often as was asked for" {
+  count = each(3, 4, 5)
+  var rng = random.new(count), false_alarms = 0
+  for _ in 0..400 {
+    scene = random_scene(edit rng, count)
+    verdict = solve(scene.observations, locate.Options { false_alarm_rate: 0.2 }).verdict
+    if verdict is :conflicting or verdict.fixes().any(fix => fix.left_out is not none) {
+      false_alarms += 1
+    }
+  }
+
+  expect 56 <= false_alarms <= 104
+}
+
 test "exact observations on a grid give the true position, or none at all" {
   count = each(2, 3, 4)
   var rng = random.new(count), located = 0
