@@ -1,5 +1,6 @@
 import random
-import ./scenes { are_at, random_scene }
+import ./fit { Axis }
+import ./scenes { are_at, at, random_scene }
 
 fn candidates_of(finding: Finding) -> List<Candidate> {
   if finding is :located(candidates) { candidates } else { [] }
@@ -17,4 +18,21 @@ test "a panel finds what crossing every pair does" {
       and quick.map(found => found.left_out) == full.map(found => found.left_out)
     expect are_at(quick.map(found => found.fit.position), full.map(found => found.fit.position))
   }
+}
+
+// Returns a candidate on the x axis, whose ellipse is a circle.
+fn suspect(left_out: Int, x: F64, radius: F64) -> Candidate {
+  position = at(x, 0.0)
+  axis = Axis { direction: at(1.0, 0.0), stiffness: 1.0, pull: 0.0 }
+  Candidate {
+    fit: Fit { position, chi_square: 0.0, steep: axis, shallow: axis },
+    ellipse: Ellipse { center: position, semi_major: radius, semi_minor: radius, bearing: 0.0 },
+    left_out,
+  }
+}
+
+test "a lesser suspect is only dropped if each ellipse holds the other's position" {
+  (first, second, kept) = each((6.0, 6.0, 1), (6.0, 4.0, 2), (4.0, 6.0, 2))
+  found = without_lesser_suspects([suspect(0, 0.0, first), suspect(1, 5.0, second)])
+  expect found.size == kept and found[0].left_out == 0
 }
