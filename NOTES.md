@@ -3,6 +3,7 @@
 ## Open questions
 - **What if dropping any of several observations resolves a conflict?** Three ranges with one blunder are like that, since any two of them agree. Picking one would be a guess, so the verdict is `disputed`, nothing is rejected, and each position names the observation that it leaves out. But if the choices lead to the same place, each inside the other's ellipse, the observation whose removal helps most is rejected.
 - **What is "used" when there's no position?** An observation is rejected only when it's singled out as the cause of a conflict. All the others are listed as used, whatever the verdict.
+- **Does an observation count if it's too rough to add anything?** A tape of 0.5 m, with a compass bearing or a rough beacon from 100 m away, fits all the way round the tape's circle. That still says where I am, so it gives a position, whose ellipse is larger than the circle. The same goes for a long tape and a hopeless bearing, so look at the ellipse.
 - **Where is an angle measured?** At the unknown point, between two landmarks, as with a sextant. An angle that's turned at a landmark can be given as a bearing from it.
 
 ## Rules that must always hold
@@ -18,8 +19,9 @@
 - Curves that miss each other by no more than their errors explain give a position in the gap.
 - A second position is plausible if it passes that test too, and its chi-square is within `-2 ln(false_alarm_rate)` of the best, which is 13.8 by default.
 - Mirror images are both returned even if their ellipses overlap. Those that tie come in no promised order.
-- Independence is judged by the expected errors, at the options' `confidence`. By default, two bearings that are good to 1° have to cross at more than about 3.5°.
-- Repeats of one measurement are underdetermined, even if they disagree.
+- Independence is judged by the expected errors, at the options' `confidence`. By default, two bearings that are good to 1° have to cross at more than about 3.5°, and two ranges that are good to 1 m need landmarks more than about 3.5 m apart.
+- Ranges count as one if their errors can't tell their landmarks apart, or if they fit all the way round a circle. Either way the landmarks have to be inside that circle.
+- Repeats of one measurement are underdetermined, even if they disagree. Ranges to landmarks that are only close together can conflict.
 - If one way of resolving a conflict leaves too few independent observations, the verdict is `conflicting`, since the position could then be anywhere along a curve.
 - From far enough away all landmarks line up, so small angles always fit there. A fit that's over ten times the scene's span away, and could as well be at any greater distance, isn't a position. If there's no other, the verdict is `underdetermined`.
 - A position may be on a sighted landmark, if the other observations put it there.

@@ -59,9 +59,17 @@ fn half_length(observations: [Observation], fit: Fit, bend: Spread, sigmas: F64)
 }
 
 // Whether all the observations describe one line or circle, as far as their errors can tell. That
-// covers repeated measurements, sightings along one line, and a resection's "danger circle".
+// covers repeated measurements, ranges to a tight cluster of landmarks, sightings along one line,
+// and a resection's "danger circle".
 pub fn is_dependent(observations: [Observation], fit: Fit, sigmas: F64) -> Bool {
-  contours = observations.map(observation => Contour.of(observation, fit))
+  ranges = observations.filter(observation => observation.quantity is :range(_))
+  sightings = observations.filter(observation => observation.quantity is not :range(_))
+  var contours = sightings.map(sighting => Contour.of(sighting, fit))
+  if not ranges.is_empty() {
+    merged = as_one_range(ranges, fit.position, sigmas) else return false
+    contours.push(Contour.of_loose_circle(merged, fit, sigmas))
+  }
+
   tilts = Spread.of(contours.map(contour => (contour.tilt, 1.0 / contour.tilt_sigma.powi(2))))
 
   var least_curvature = -F64.infinity(), most_curvature = F64.infinity()
@@ -71,6 +79,38 @@ pub fn is_dependent(observations: [Observation], fit: Fit, sigmas: F64) -> Bool 
   }
 
   tilts.squares <= sigmas.powi(2) and least_curvature <= most_curvature
+}
+
+// Returns a range through `position` that says as much as all of these do, if there is one.
+fn as_one_range(ranges: [Observation], position: Point, sigmas: F64) -> Observation? {
+  require not ranges.is_empty()
+
+  // These are measured from the first landmark, so that the mean of its repeats is exact.
+  first = ranges[0].quantity.landmarks().0
+  offsets = ranges.map(range => (range.quantity.landmarks().0 - first, 1.0 / range.sigma.powi(2)))
+  east = Spread.of(offsets.map(((offset, weight)) => (offset.x, weight)))
+  north = Spread.of(offsets.map(((offset, weight)) => (offset.y, weight)))
+  center = first + Vector { x: east.mean, y: north.mean }
+  radius = distance(center, position)
+
+  // A short tape among rough, distant beacons fits all the way round too, but it's a good position.
+  if ranges.any(range => distance(center, range.quantity.landmarks().0) > radius) { return none }
+
+  are_landmarks_distinct = east.squares + north.squares > sigmas.powi(2)
+  if are_landmarks_distinct and not fits_all_round(ranges, center, position, sigmas) { return none }
+  total_weight = offsets.sum(((_, weight)) => weight)
+  Observation { quantity: :range(center), value: radius, sigma: 1.0 / total_weight.sqrt() }
+}
+
+// Whether the whole circle through `position` is in its confidence region.
+fn fits_all_round(ranges: [Observation], center: Point, position: Point, sigmas: F64) -> Bool {
+  radius = distance(center, position)
+  limit = chi_square_at(ranges, position) + sigmas.powi(2)
+  for degrees in 0..360 by 10 {
+    if chi_square_at(ranges, center + heading(F64(degrees)) * radius) > limit { return false }
+  }
+
+  true
 }
 
 // Whether a fit is far outside the scene and could as well be at any greater distance. From far
@@ -123,6 +163,19 @@ fn Contour.of(observation: Observation, fit: Fit) -> Contour {
         curvature_sigma: 2.0 * straight.tilt_sigma / distance(from, to),
       }
     }
+  }
+}
+
+// Returns a range's contour, allowing that it can't be told from a circle whose center or radius
+// differs by its error.
+fn Contour.of_loose_circle(range: Observation, fit: Fit, sigmas: F64) -> Contour {
+  // The allowance stops at half of the radius, or a tiny circle could pass for any curve at all.
+  share = min(range.sigma / range.value, 0.5 / sigmas)
+  contour = Contour.of(range, fit)
+  Contour {
+    ..contour,
+    tilt_sigma: max(share, contour.tilt_sigma),
+    curvature_sigma: share * contour.curvature.abs(),
   }
 }
 

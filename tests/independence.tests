@@ -1,0 +1,110 @@
+// Tries the line between too few independent observations and just enough.
+
+import random
+import ../core/plane { heading }
+import ../core/scenes { are_at, exact, random_point, true_chi_square }
+import ../locate { Observation, Options, Point, bearing_to, point, range, solve }
+
+const origin = Point { x: 0.0, y: 0.0 }
+
+fn is_underdetermined(observations: [Observation], options: Options = Options {}) -> Bool {
+  solve(observations, options).verdict is :underdetermined
+}
+
+fn is_found_at(observations: [Observation], truth: Point, options: Options = Options {}) -> Bool {
+  solve(observations, options).verdict.fixes().any(fix => are_at([fix.position], [truth], 1e-3))
+}
+
+test "ranges to landmarks that their errors can't tell apart are underdetermined" {
+  base = each(origin, point(500_000.0, 5_000_000.0))
+  beside = base + point(each(1e-9, 0.01), 0.0)
+  expect is_underdetermined([range(base, 50.0, 0.05), range(beside, each(49.9, 50.0, 50.2), 0.05)])
+}
+
+// With the smaller error the landmarks can be told apart, but equal readings favor no direction.
+test "equal ranges to the corners of a small triangle are underdetermined" {
+  sigma = each(3.0, 0.35)
+  corners = [origin, point(1.0, 0.0), point(0.0, 1.0)]
+  expect is_underdetermined(corners.map(corner => range(corner, 50.0, sigma)))
+}
+
+test "ranges to landmarks that are close together can still conflict" {
+  report = solve([range(origin, 50.0, 0.05), range(point(0.01, 0.0), 51.0, 0.05)])
+  expect report.verdict is :conflicting
+}
+
+// The limit is √2 times the radius of the confidence region.
+test "two ranges need landmarks that are a few sigmas apart, from any direction" {
+  (options, limit) = each((Options {}, 3.462), (Options { confidence: 0.99 }, 4.292))
+  truth = heading(each(0.0, 45.0, 80.0, 200.0)) * 50.0
+  first = exact(:range(origin), truth)
+  too_close = exact(:range(point(0.099 * limit, 0.0)), truth)
+  far_enough = exact(:range(point(0.101 * limit, 0.0)), truth)
+  expect is_underdetermined([first, too_close], options)
+  expect is_found_at([first, far_enough], truth, options)
+}
+
+test "many readings tell landmarks apart that one pair can't" {
+  truth = heading(each(0.0, 89.0)) * 50.0
+  observations = List.filled_by(200, index => exact(:range(point(F64(index % 2), 0.0)), truth, 1.0))
+  expect is_underdetermined(observations[..2]) and is_found_at(observations, truth)
+}
+
+test "a bearing picks a position from the circle that close ranges leave" {
+  truth = point(30.0, 40.0)
+  ranges = [origin, point(0.01, 0.0)].map(landmark => exact(:range(landmark), truth))
+  expect is_found_at(ranges + [exact(:bearing_to(each(origin, point(70.0, 0.0))), truth)], truth)
+}
+
+test "a short range keeps its position, however rough the other observation is" {
+  truth = point(each(0.0, 0.05, 0.5), 0.0)
+  rough = each(
+    exact(:range(point(0.0, 5.0)), truth, 3.0),
+    exact(:range(point(0.0, 100.0)), truth, 3.0),
+    bearing_to(point(truth.x, 100.0), 0.0, 2.0),
+  )
+
+  expect is_found_at([exact(:range(origin), truth), rough], truth)
+}
+
+test "a range adds nothing to an angle if its error hides the gap between their circles" {
+  truth = point(0.0, -50.0)
+  arc = exact(:angle(point(-30.0, 40.0), point(30.0, 40.0)), truth, 0.01)
+  off_center = point(1.0, each(0.0, 1.0))
+  expect is_underdetermined([arc, exact(:range(off_center), truth, 3.0)])
+  expect is_found_at([arc, exact(:range(off_center), truth, 0.05)], truth)
+}
+
+test "ranges to a cluster of landmarks never give a position if a whole circle fits" {
+  count = each(2, 3, 5)
+  var rng = random.new(count), located = 0
+  for _ in 0..200 {
+    truth = heading(360.0 * rng.float()) * 50.0
+    scale = F64(10).pow(-1.5 - 2.5 * rng.float())
+    var observations = List<Observation>()
+    for _ in 0..count {
+      landmark = random_point(edit rng) * scale
+      observations.push(range(landmark, (truth - landmark).length() + 0.1 * rng.normal(), 0.1))
+    }
+
+    fixes = solve(observations).verdict.fixes()
+    best = fixes.first() else continue
+    located += 1
+    expect [0.0, 30.0, 60.0, 90.0, 120.0, 150.0].any(degrees => [-1.0, 1.0].any(side => {
+      least_chi_square_along(observations, heading(degrees) * side) > best.chi_square + 5.991
+    }))
+  }
+
+  // Of 200 pairs, about 73 are far enough apart, give or take 7.
+  expect located >= 52
+}
+
+// Tries every centimeter of a ray from the origin, between 49 and 51.
+fn least_chi_square_along(observations: [Observation], direction: Point) -> F64 {
+  var least = F64.infinity()
+  for step in 4900..5100 {
+    least = min(least, true_chi_square(observations, direction * (F64(step) / 100.0)))
+  }
+
+  least
+}
