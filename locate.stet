@@ -99,8 +99,14 @@ pub fn solve(observations: [Observation], options: Options = Options {}) -> Repo
     every fix in result.verdict.fixes() { fix.left_out == result.rejected.first() }
   }
 
+  // A dispute rejects nothing. Each of its fixes blames an observation, and they don't all agree.
+  claim if succeeds and result.verdict is :disputed(fixes) {
+    result.rejected.is_empty() and is_dispute(fixes)
+  }
+
+  // At every fix, each observation's residual is at its own index.
   claim if succeeds {
-    every fix in result.verdict.fixes() { fix.residuals.size == observations.size }
+    every fix in result.verdict.fixes() { has_residuals_of(fix, observations) }
   }
 
   claim if succeeds and result.verdict is :ambiguous(fixes) | :disputed(fixes) { fixes.size >= 2 }
@@ -157,7 +163,8 @@ fn verdict_on(observations: [Observation], options: Options) -> Verdict {
     if fix.left_out is some(index) { 0 <= index < observations.size }
   }
 
-  claim every fix in result.fixes() { fix.residuals.size == observations.size }
+  claim every fix in result.fixes() { has_residuals_of(fix, observations) }
+  claim if result is :disputed(fixes) { is_dispute(fixes) }
   claim if result is :ambiguous(fixes) | :disputed(fixes) { fixes.size >= 2 }
   claim if result is :ambiguous(fixes) { fixes.all(fix => fix.left_out == fixes[0].left_out) }
   claim if observations.size < 2 { result is :underdetermined }
@@ -186,4 +193,15 @@ fn Fix.of(observations: [Observation], candidate: judge.Candidate) -> Fix {
     left_out: candidate.left_out,
     chi_square: fit.chi_square,
   }
+}
+
+spec fn has_residuals_of(fix: Fix, observations: [Observation]) -> Bool {
+  fix.residuals.size == observations.size and every index, given in observations {
+    identical(fix.residuals[index].amount, given.residual(fix.position))
+      and identical(fix.residuals[index].sigmas, fix.residuals[index].amount / given.sigma)
+  }
+}
+
+spec fn is_dispute(fixes: [Fix]) -> Bool {
+  fixes.all(fix => fix.left_out is not none) and fixes.any(fix => fix.left_out != fixes[0].left_out)
 }

@@ -40,6 +40,12 @@ pub fn weigh(
       and candidates.all(found => can_leave_out(observations, found.left_out))
   }
 
+  // Either every candidate leaves something out, or none does.
+  claim if result is :located(candidates) {
+    candidates.all(found => found.left_out is none)
+      or candidates.all(found => found.left_out is not none)
+  }
+
   if measure_one_thing(observations) { return :underdetermined }
 
   fits = best_fits(observations, options.margin(), panel_size)
@@ -78,6 +84,7 @@ fn drop_each_in_turn(
   require observations.size >= 2
 
   claim result.all(trial => can_leave_out(observations, trial.left_out))
+  claim result.all(trial => trial.left_out is not none)
 
   // If the culprit isn't on the panel, there's no need for a new search. The answer is near where
   // the panel alone puts it, or if the blunder is slight, near the compromise.
@@ -89,6 +96,7 @@ fn drop_each_in_turn(
   var trials = List<Trial>()
   for index in 0..observations.size {
     invariant trials.all(trial => can_leave_out(observations, trial.left_out))
+    invariant trials.all(trial => trial.left_out is not none)
 
     rest = without(observations, index)
     fits = if members.has(index) {
