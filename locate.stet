@@ -9,6 +9,7 @@ pub module
 import ./core/judge
 import ./core/observation
 import ./core/plane
+import ./core/search
 import ./core/uncertainty
 
 pub type Point = plane.Point
@@ -102,6 +103,20 @@ pub fn solve(observations: [Observation], options: Options = Options {}) -> Repo
   // A dispute rejects nothing. Each of its fixes blames an observation, and they don't all agree.
   claim if succeeds and result.verdict is :disputed(fixes) {
     result.rejected.is_empty() and is_dispute(fixes)
+  }
+
+  // Every fix passed the chi-square test, for the number of observations that it uses.
+  claim if succeeds {
+    every fix in result.verdict.fixes() {
+      judge.passes_test(fix.chi_square, observations.size, fix.left_out, options)
+    }
+  }
+
+  // If the search finds a place where all of the observations agree, none of them is blamed.
+  claim if succeeds
+      and search.best_fits(observations, options.margin())
+        .any(fit => judge.passes_test(fit.chi_square, observations.size, none, options)) {
+    result.rejected.is_empty() and result.verdict is not :disputed(_) | :conflicting
   }
 
   // At every fix, each observation's residual is at its own index.

@@ -19,7 +19,7 @@ pub data Options {
 fn Options.sigmas(self) -> F64 { rise_at_confidence(@confidence).sqrt() }
 
 // Returns how much worse than the best fit another can be, in chi-square, and still be plausible.
-fn Options.margin(self) -> F64 { -2.0 * @false_alarm_rate.ln() }
+pub fn Options.margin(self) -> F64 { -2.0 * @false_alarm_rate.ln() }
 
 pub type Finding = located(List<Candidate>) | underdetermined | conflicting
 
@@ -44,6 +44,22 @@ pub fn weigh(
   claim if result is :located(candidates) {
     candidates.all(found => found.left_out is none)
       or candidates.all(found => found.left_out is not none)
+  }
+
+  claim if result is :located(candidates) {
+    candidates.all(
+      found => passes_test(found.fit.chi_square, observations.size, found.left_out, options)
+    )
+  }
+
+  // If the search finds a place where all of the observations agree, none of them is blamed.
+  claim if best_fits(observations, options.margin(), panel_size)
+      .any(fit => passes_test(fit.chi_square, observations.size, none, options)) {
+    match result {
+      :located(candidates) => candidates.all(found => found.left_out is none)
+      :underdetermined => true
+      :conflicting => false
+    }
   }
 
   if measure_one_thing(observations) { return :underdetermined }
@@ -85,6 +101,9 @@ fn drop_each_in_turn(
 
   claim result.all(trial => can_leave_out(observations, trial.left_out))
   claim result.all(trial => trial.left_out is not none)
+  claim result.all(
+    trial => passes_test(trial.fit.chi_square, observations.size, trial.left_out, options)
+  )
 
   // If the culprit isn't on the panel, there's no need for a new search. The answer is near where
   // the panel alone puts it, or if the blunder is slight, near the compromise.
@@ -97,6 +116,9 @@ fn drop_each_in_turn(
   for index in 0..observations.size {
     invariant trials.all(trial => can_leave_out(observations, trial.left_out))
     invariant trials.all(trial => trial.left_out is not none)
+    invariant trials.all(
+      trial => passes_test(trial.fit.chi_square, observations.size, trial.left_out, options)
+    )
 
     rest = without(observations, index)
     fits = if members.has(index) {
@@ -116,7 +138,11 @@ fn drop_each_in_turn(
 
 // Returns the trials that are definite positions. None is, if a whole line or circle fits too.
 fn pin_down(observations: [Observation], trials: [Trial], options: Options) -> List<Candidate> {
-  claim result.all(found => trials.any(trial => trial.left_out == found.left_out))
+  claim result.all(
+    found => trials.any(
+      trial => trial.left_out == found.left_out and identical(trial.fit, found.fit)
+    )
+  )
 
   sigmas = options.sigmas()
   var candidates = List<Candidate>()
@@ -135,7 +161,7 @@ fn pin_down(observations: [Observation], trials: [Trial], options: Options) -> L
 // Dropping almost anything resolves a slight conflict. A worse choice of what to drop is only worth
 // reporting if it leads somewhere else.
 fn without_lesser_suspects(best_first: [Candidate]) -> List<Candidate> {
-  claim result.all(found => best_first.any(given => given.left_out == found.left_out))
+  claim result.all(found => best_first.any(given => identical(given, found)))
 
   var kept = List<Candidate>()
   for candidate in best_first {
@@ -163,4 +189,10 @@ fn without(observations: [Observation], left_out: Int?) -> List<Observation> {
 
 spec fn can_leave_out(observations: [Observation], left_out: Int?) -> Bool {
   if left_out is some(index) { 0 <= index < observations.size } else { true }
+}
+
+// Whether a fit to `count` observations, less any that's left out, passes the chi-square test.
+pub spec fn passes_test(chi_square: F64, count: Size, left_out: Int?, options: Options) -> Bool {
+  spare = if left_out is none { count - 2 } else { count - 3 }
+  tail_probability(chi_square, if spare < 1 { 1 } else { spare }) >= options.false_alarm_rate
 }
