@@ -6,6 +6,7 @@
 
 pub module
 
+import ./core/fit { misfit }
 import ./core/judge
 import ./core/observation
 import ./core/plane
@@ -109,6 +110,13 @@ pub fn solve(observations: [Observation], options: Options = Options {}) -> Repo
   claim if succeeds {
     every fix in result.verdict.fixes() {
       judge.passes_test(fix.chi_square, observations.size, fix.left_out, options)
+    }
+  }
+
+  // That chi-square is the misfit of just those observations, at the fix's position.
+  claim if succeeds {
+    every fix in result.verdict.fixes() {
+      identical(fix.chi_square, misfit(judge.all_but(observations, fix.left_out), fix.position))
     }
   }
 

@@ -47,10 +47,14 @@ pub fn chi_square_at(observations: [Observation], position: Point) -> F64 {
 
 // Returns the best fit that's downhill from `start`, or none if `start` is on a sighted landmark.
 pub fn refine(observations: [Observation], start: Point) -> Fit? {
+  claim if result is some(fit) { fit.is_scored_by(observations) }
+
   // These are Gauss-Newton steps, each kept to a distance at which the last ones proved reliable.
   var here = try Fit.at(observations, start)
   var reach = scene_span(observations)
   for _ in 0..most_steps {
+    invariant here.is_scored_by(observations)
+
     across = here.steep.best_step(reach)
     along = here.shallow.best_step(reach)
     promised = here.steep.gain(across) + here.shallow.gain(along)
@@ -72,6 +76,8 @@ pub fn refine(observations: [Observation], start: Point) -> Fit? {
 // A straight step along a narrow, curved valley climbs its wall, as when a tape is combined with a
 // compass. So a step that misses its goal drops back to the floor before it's judged.
 fn step_to(observations: [Observation], target: Point, goal: F64, reach: F64) -> Fit? {
+  claim if result is some(fit) { fit.is_scored_by(observations) }
+
   there = try Fit.at(observations, target)
   if there.chi_square <= goal { return there }
   Fit.at(observations, target + there.steep.direction * there.steep.best_step(reach))
@@ -85,9 +91,13 @@ fn rows_at(observations: [Observation], position: Point) -> List<Row> {
 }
 
 fn Fit.at(observations: [Observation], position: Point) -> Fit? {
+  claim if result is some(fit) { fit.is_scored_by(observations) }
+
   rows = rows_at(observations, position)
   var xx = 0.0, xy = 0.0, yy = 0.0, chi_square = 0.0
-  for row in rows {
+  for done, row in rows {
+    invariant identical(chi_square, misfit(observations[..done], position))
+
     xx += row.gradient.x * row.gradient.x
     xy += row.gradient.x * row.gradient.y
     yy += row.gradient.y * row.gradient.y
@@ -121,3 +131,15 @@ fn Axis.best_step(self, reach: F64) -> F64 {
 }
 
 fn Axis.gain(self, step: F64) -> F64 { step * (2.0 * @pull - @stiffness * step) }
+
+// Whether a fit's chi-square is that of these observations, at its own position.
+pub spec fn Fit.is_scored_by(self, observations: [Observation]) -> Bool {
+  identical(@chi_square, misfit(observations, @position))
+}
+
+// Chi-square, as claims state it. Floats round, so the order of the sum is part of it.
+pub spec fn misfit(observations: [Observation], position: Point) -> F64 {
+  last = observations.last() else return 0.0
+  misfit(observations[..observations.size - 1], position)
+    + (last.residual(position) / last.sigma).powi(2)
+}

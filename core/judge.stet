@@ -52,6 +52,10 @@ pub fn weigh(
     )
   }
 
+  claim if result is :located(candidates) {
+    candidates.all(found => found.fit.is_scored_by(all_but(observations, found.left_out)))
+  }
+
   // If the search finds a place where all of the observations agree, none of them is blamed.
   claim if best_fits(observations, options.margin(), panel_size)
       .any(fit => passes_test(fit.chi_square, observations.size, none, options)) {
@@ -101,6 +105,7 @@ fn drop_each_in_turn(
 
   claim result.all(trial => can_leave_out(observations, trial.left_out))
   claim result.all(trial => trial.left_out is not none)
+  claim result.all(trial => trial.fit.is_scored_by(all_but(observations, trial.left_out)))
   claim result.all(
     trial => passes_test(trial.fit.chi_square, observations.size, trial.left_out, options)
   )
@@ -116,6 +121,7 @@ fn drop_each_in_turn(
   for index in 0..observations.size {
     invariant trials.all(trial => can_leave_out(observations, trial.left_out))
     invariant trials.all(trial => trial.left_out is not none)
+    invariant trials.all(trial => trial.fit.is_scored_by(all_but(observations, trial.left_out)))
     invariant trials.all(
       trial => passes_test(trial.fit.chi_square, observations.size, trial.left_out, options)
     )
@@ -182,6 +188,8 @@ fn Candidate.agrees_with(self, other: Candidate) -> Bool {
 }
 
 fn without(observations: [Observation], left_out: Int?) -> List<Observation> {
+  claim identical(result, all_but(observations, left_out))
+
   var rest = copy observations
   if left_out is some(index) { _ = rest.remove(index) }
   rest
@@ -195,4 +203,12 @@ spec fn can_leave_out(observations: [Observation], left_out: Int?) -> Bool {
 pub spec fn passes_test(chi_square: F64, count: Size, left_out: Int?, options: Options) -> Bool {
   spare = if left_out is none { count - 2 } else { count - 3 }
   tail_probability(chi_square, if spare < 1 { 1 } else { spare }) >= options.false_alarm_rate
+}
+
+pub spec fn all_but(observations: [Observation], left_out: Int?) -> [Observation] {
+  if left_out is some(index) and 0 <= index < observations.size {
+    observations[..index] + observations[index + 1..]
+  } else {
+    observations
+  }
 }

@@ -15,6 +15,8 @@ pub fn best_fits(
   margin: F64,
   panel_size: Size = usual_panel_size,
 ) -> List<Fit> {
+  claim result.all(fit => fit.is_scored_by(observations))
+
   members = panel(observations, panel_size)
   span = scene_span(observations)
   var starts = List<Point>()
@@ -31,6 +33,8 @@ pub fn best_fits(
 
 // The same, among the fits that are downhill from `starts`.
 pub fn best_fits_from(observations: [Observation], starts: [Point], margin: F64) -> List<Fit> {
+  claim result.all(fit => fit.is_scored_by(observations))
+
   fits = starts.filter_map(start => refine(observations, start)).sorted_by(fit => fit.chi_square)
   var distinct = List<Fit>()
   for fit in fits {
