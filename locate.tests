@@ -64,6 +64,8 @@ test "an ellipse grows with the confidence that's asked for" {
   expect ellipse.semi_minor.is_near(0.05 * sigmas, 1e-4)
 }
 
+expect Options {} == Options { confidence: 0.95, false_alarm_rate: 0.001 }
+
 test "each observation has a residual, in its own unit and in sigmas" {
   report =
     solve([range(origin, 10.0, 1.0), bearing_from(origin, 90.0, 1.0), range(origin, 15.0, 2.0)])

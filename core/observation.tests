@@ -36,6 +36,12 @@ test "an expected error has to be positive, and more than rounding" {
   expect observed(each(one_of_each_kind()), 5.0, each(-1.0, 0.0, 1e-15)).flaw() == :sigma_too_small
 }
 
+test "an expected error can be as small as 1e-13 of the numbers that it's about" {
+  (quantity, scale) = each((Quantity.range(at(3e6, 4e6)), 6e6), (Quantity.bearing_to(north), 360.0))
+  expect observed(quantity, 1e6, scale * 1.01e-13).flaw() is none
+  expect observed(quantity, 1e6, scale * 0.99e-13).flaw() == :sigma_too_small
+}
+
 expect observed(:range(north), -0.1).flaw() == :negative_distance
 expect observed(:angle(north, north), 10.0).flaw() == :same_landmark
 expect observed(:range(origin), 0.0).flaw() is none

@@ -44,6 +44,12 @@ test "a ray that starts just outside a circle is fitted at its landmark" {
   expect are_at(found, [landmark])
 }
 
+test "an arc that ends just outside a circle is fitted at that landmark" {
+  (near, far) = (at(10.1, 0.0), at(30.0, 0.0))
+  arc = each(observed(:angle(near, far), 150.0), observed(:angle(far, near), 150.0))
+  expect are_at(places([observed(:range(origin), 10.0), arc]), [near], 1e-4)
+}
+
 test "a saddle in a narrow, curved valley isn't a place" {
   found =
     places([observed(:range(at(20.0, 0.0)), 20.09, 0.48), observed(:range(origin), 40.02, 0.01)])

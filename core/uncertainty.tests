@@ -71,3 +71,24 @@ test "a fit runs off if its angles are too small to tell from none" {
   observations = quantities.map(quantity => exact(quantity, position))
   expect runs_off(observations, fit_near(observations, position), 2.0) == is_too_far
 }
+
+test "a fit only runs off if it's over ten times the scene's span away" {
+  (spans, is_too_far) = each((9.9, false), (10.1, true))
+  position = heading(40.0) * spans
+  observations = [at(1.0, 0.0), at(0.0, 1.0)].map(end => exact(:angle(end, -end), position, 10.0))
+  expect runs_off(observations, fit_near(observations, position), 2.0) == is_too_far
+}
+
+test "the ellipse of a compass and a rough range holds the wedge that they allow" {
+  observations = [observed(:range(origin), 100.0, 60.0), observed(:bearing_from(origin), 0.0, 1.0)]
+  corner = heading(0.65) * 136.0
+  expect chi_square_at(observations, corner) < 1.0
+  expect standard_ellipse(observations, at(0.0, 100.0)).contains(corner)
+}
+
+test "an ellipse contains what's just inside its axes, and not what's just outside" {
+  ellipse = Ellipse { center: at(7.0, -2.0), semi_major: 5.0, semi_minor: 2.0, bearing: 30.0 }
+  edge = each(heading(30.0) * 5.0, heading(120.0) * 2.0) * each(-1.0, 1.0)
+  expect ellipse.contains(ellipse.center + edge * 0.999)
+  expect not ellipse.contains(ellipse.center + edge * 1.001)
+}

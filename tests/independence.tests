@@ -3,7 +3,9 @@
 import random
 import ../core/plane { heading }
 import ../core/scenes { are_at, exact, random_point, true_chi_square }
-import ../locate { Observation, Options, Point, bearing_to, point, range, solve }
+import ../locate {
+  Observation, Options, Point, angle, bearing_from, bearing_to, point, range, solve,
+}
 
 const origin = Point { x: 0.0, y: 0.0 }
 
@@ -73,6 +75,7 @@ test "a range adds nothing to an angle if its error hides the gap between their 
   off_center = point(1.0, each(0.0, 1.0))
   expect is_underdetermined([arc, exact(:range(off_center), truth, 3.0)])
   expect is_found_at([arc, exact(:range(off_center), truth, 0.05)], truth)
+  expect is_found_at(List.filled(100, exact(:range(off_center), truth, 3.0)) + [arc], truth)
 }
 
 test "ranges to a cluster of landmarks never give a position if a whole circle fits" {
@@ -107,4 +110,39 @@ fn least_chi_square_along(observations: [Observation], direction: Point) -> F64 
   }
 
   least
+}
+
+test "two bearings have to cross at a few sigmas" {
+  (options, limit) = each((Options {}, 3.462), (Options { confidence: 0.99 }, 4.292))
+  first = exact(:bearing_to(point(0.0, 100.0)), origin, 1.0)
+  too_narrow = exact(:bearing_to(heading(0.99 * limit) * -70.0), origin, 1.0)
+  wide_enough = exact(:bearing_to(heading(1.01 * limit) * -70.0), origin, 1.0)
+  expect is_underdetermined([first, too_narrow], options)
+  expect is_found_at([first, wide_enough], origin, options)
+}
+
+test "a measurement that's repeated backward is underdetermined, even if it disagrees" {
+  east = point(10.0, 0.0)
+  expect is_underdetermined([bearing_to(east, 20.0, 0.1), bearing_from(east, 170.0, 0.1)])
+  expect is_underdetermined([angle(origin, east, 20.0, 0.1), angle(east, origin, 300.0, 0.1)])
+}
+
+test "angles that share only one landmark aren't repeats, whichever end it's at" {
+  (common, west, east) = (point(0.0, 20.0), point(-10.0, 0.0), point(15.0, 15.0))
+  left = each(exact(:angle(common, west), origin), exact(:angle(west, common), origin))
+  right = each(exact(:angle(common, east), origin), exact(:angle(east, common), origin))
+  expect is_found_at([left, right], origin)
+}
+
+test "angles whose circles only touch give a position, if their sizes can be told apart" {
+  inner = exact(:angle(point(-10.0, 10.0), point(10.0, 10.0)), origin, 1.0)
+  similar = exact(:angle(point(-10.5, 10.5), point(10.5, 10.5)), origin, 1.0)
+  larger = exact(:angle(point(-12.0, 12.0), point(12.0, 12.0)), origin, 1.0)
+  expect is_underdetermined([inner, similar]) and is_found_at([inner, larger], origin)
+}
+
+test "a position far outside the scene is returned if its distance is known" {
+  truth = point(3000.0, 4000.0)
+  sightings = [origin, point(10.0, 0.0)].map(landmark => exact(:bearing_to(landmark), truth, 0.02))
+  expect is_found_at(sightings, truth)
 }

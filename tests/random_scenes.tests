@@ -114,6 +114,40 @@ test "each fix is a least squares fit that its observations agree with" (
   }
 }
 
+// The proof that agreement blames nothing stops at the search, so this tries the search itself.
+test "no observation is blamed if the true position agrees with them all" {
+  (count, limit) = each((2, 10.828), (3, 10.828), (5, 16.266), (12, 29.588))
+  var rng = random.new(100 + count)
+  for _ in 0..100 {
+    scene = random_scene(edit rng, count)
+    at_truth = true_chi_square(scene.observations, scene.truth)
+    if at_truth > limit { continue }
+
+    verdict = solve(scene.observations).verdict
+    fixes = verdict.fixes()
+    expect verdict is not :conflicting and fixes.all(fix => fix.left_out is none)
+    expect fixes.is_empty() or fixes[0].chi_square <= at_truth
+  }
+}
+
+test "whole turns change nothing in any scene's report" (seed: u32, has_blunder: Bool) {
+  var rng = random.new(seed)
+  count = rng.between(2, 5)
+  var scene = random_scene(edit rng, count)
+  if has_blunder { _ = scene.blunder(edit rng) }
+
+  var turned = copy scene.observations
+  for index, edit observation in scene.observations {
+    if observation.quantity is :range(_) { continue }
+
+    // Turns can be added to a multiple of 1/1024 with no rounding.
+    observation.value = (observation.value * 1024.0).round() / 1024.0
+    turned[index].value = observation.value + 360.0 * F64(rng.between(-1_000_000, 1_000_000))
+  }
+
+  expect solve(turned) == solve(scene.observations)
+}
+
 fn moved(observation: Observation, by: Point) -> Observation {
   quantity: Quantity = match observation.quantity {
     :range(landmark) => :range(landmark + by)
