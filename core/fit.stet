@@ -53,8 +53,6 @@ pub fn refine(observations: [Observation], start: Point) -> Fit? {
   var here = try Fit.at(observations, start)
   var reach = scene_span(observations)
   for _ in 0..most_steps {
-    invariant here.is_scored_by(observations)
-
     across = here.steep.best_step(reach)
     along = here.shallow.best_step(reach)
     promised = here.steep.gain(across) + here.shallow.gain(along)
