@@ -1,6 +1,7 @@
 # Notes
 
 ## Open questions
+- **Is a tiny angle a pair of landmarks in line, or a pair that's far away?** The readings can't say. If a near position fits, it's returned and the far fit is ignored, so that two transits give a position. That breaks rule 1 for someone who really is far away and has no range: with two angles to a cluster of landmarks 10 to 10,000 times smaller than its distance, about a quarter of random scenes got only wrong positions. Answering `underdetermined` would keep rule 1, but two transits would then give no position.
 - **What if dropping any of several observations resolves a conflict?** Three ranges with one blunder are like that, since any two of them agree. Picking one would be a guess, so the verdict is `disputed`, nothing is rejected, and each position names the observation that it leaves out. But if the choices lead to the same place, each inside the other's ellipse, the observation whose removal helps most is rejected.
 - **What is "used" when there's no position?** An observation is rejected only when it's singled out as the cause of a conflict. All the others are listed as used, whatever the verdict.
 - **Does an observation count if it's too rough to add anything?** A tape of 0.5 m, with a compass bearing or a rough beacon from 100 m away, fits all the way round the tape's circle. That still says where I am, so it gives a position, whose ellipse is larger than the circle. The same goes for a long tape and a hopeless bearing, so look at the ellipse.
