@@ -1,8 +1,9 @@
 // Tries a few precise observations among many rough ones, which are too many to cross in pairs.
 
+import random { Rng }
 import ../core/plane { heading }
-import ../core/scenes { are_at }
-import ../locate { point, range, solve }
+import ../core/scenes { are_at, exact, random_point, true_chi_square }
+import ../locate { Observation, Point, point, range, solve }
 
 test "two tapes keep both mirror images among beacons that can't tell them apart" {
   (north, south) = (point(3.0, 4.0), point(3.0, -4.0))
@@ -10,4 +11,44 @@ test "two tapes keep both mirror images among beacons that can't tell them apart
     List.filled_by(9, index => range(north + heading(5.0 * F64(index)) * 100.0, 100.0, 10.0))
   observations += [range(point(0.0, 0.0), 5.0, 0.02), range(point(6.0, 0.0), 5.0, 0.02)]
   expect are_at(solve(observations).verdict.fixes().map(fix => fix.position), [north, south], 0.01)
+}
+
+// Returns a precise observation of any kind, made at the origin, of landmarks that are close by.
+fn precise(edit rng: Rng) -> Observation {
+  (landmark, other) = (random_point(edit rng) / 10.0, random_point(edit rng) / 10.0)
+  match rng.below(3) {
+    0 => exact(:range(landmark), Point.zero(), 0.02)
+    1 => exact(:bearing_to(landmark), Point.zero(), 0.1)
+    else => exact(:angle(landmark, other), Point.zero(), 0.1)
+  }
+}
+
+// Returns rough ranges from the origin, to beacons that all lie to one side of it.
+fn rough_crowd(edit rng: Rng) -> List<Observation> {
+  (side, count) = (360.0 * rng.float(), rng.between(9, 14))
+  List.filled_by(count, _ => {
+    beacon = heading(side + 60.0 * rng.float()) * (100.0 + 100.0 * rng.float())
+    exact(:range(beacon), Point.zero(), 20.0)
+  })
+}
+
+test "a position is never lost to observations that agree with it" {
+  has_blunder = each(false, true)
+  var rng = random.new(1), compared = 0
+  for _ in 0..200 {
+    pair = [precise(edit rng), precise(edit rng)]
+    var observations = rough_crowd(edit rng) + pair
+    wanted = solve(pair).verdict
+      .fixes()
+      .map(fix => fix.position)
+      .filter(position => true_chi_square(observations, position) < 5.0)
+    if wanted.size < 2 { continue }
+
+    compared += 1
+    if has_blunder { observations[rng.below(9)].value += 5000.0 }
+    fixes = solve(observations).verdict.fixes()
+    expect wanted.all(position => fixes.any(fix => fix.ellipse.contains(position)))
+  }
+
+  expect compared >= 40
 }
