@@ -5,8 +5,8 @@ import ./locus { crossings, footholds }
 import ./observation { Observation, Quantity, scene_span }
 import ./plane { Point, distance }
 
-// A plausible position is near every observation's locus, so crossing a few varied ones finds it,
-// and crossing every pair would take cubic time. Those few are the panel.
+// A plausible position is near every observation's locus, so crossing a few varied ones leads to
+// one, and crossing every pair would take cubic time. Those few are the panel.
 pub const usual_panel_size = 8
 
 // Returns the distinct fits whose chi-square is within `margin` of the least, best first.
@@ -31,11 +31,16 @@ pub fn best_fits(
   best_fits_from(observations, starts, margin)
 }
 
-// The same, among the fits that are downhill from `starts`.
+// The same, among the fits that are downhill from `starts`, and any mirror image of the best.
 pub fn best_fits_from(observations: [Observation], starts: [Point], margin: F64) -> List<Fit> {
   claim result.all(fit => fit.is_scored_by(observations))
 
-  fits = starts.filter_map(start => refine(observations, start)).sorted_by(fit => fit.chi_square)
+  downhill = starts.filter_map(start => refine(observations, start))
+  best = downhill.min_by(fit => fit.chi_square) else return []
+  images =
+    firmest_crossings(observations, best.position).filter_map(start => refine(observations, start))
+
+  fits = (downhill + images).sorted_by(fit => fit.chi_square)
   var distinct = List<Fit>()
   for fit in fits {
     if fit.chi_square > fits[0].chi_square + margin { break }
@@ -43,6 +48,16 @@ pub fn best_fits_from(observations: [Observation], starts: [Point], margin: F64)
   }
 
   distinct
+}
+
+// Returns the crossings of the two observations that hold a position most firmly. Any mirror image
+// is near one of them, though it may be far from where rough observations cross.
+fn firmest_crossings(observations: [Observation], position: Point) -> List<Point> {
+  slopes = observations.map(given => given.quantity.gradient_at(position) / given.sigma)
+  first = slopes.find_max_by(slope => slope.length_squared()) else return []
+  second =
+    slopes.find_max_by(slope => slope.cross(slopes[first]).abs()) else panic("there's a slope")
+  crossings(observations[first], observations[second])
 }
 
 // Two fits are different places if there's a ridge between them. The ridge can be very low, so that
