@@ -78,23 +78,28 @@ fn intersect(a: Locus, b: Locus) -> [Point; 2] {
 }
 
 // Returns points on an observation's own circle, ray or arc, to start from where nothing crosses
-// it. The best fit may then be at an end of it. `span` is roughly the size of the scene.
+// it. The best fit may then be at an end of it, or between ends that would each trap a fit. `span`
+// is roughly the size of the scene.
 pub fn footholds(observation: Observation, span: F64) -> List<Point> {
   match observation.quantity {
     :range(_) => [Locus.of(observation).anchor]
     :bearing_to(landmark) => ray_ends(landmark, -heading(observation.value) * span)
     :bearing_from(landmark) => ray_ends(landmark, heading(observation.value) * span)
-    :angle(from, to) => {
-      turn = shortest_turn(observation.value)
-      step = distance(from, to) / 1000.0
-      [
-        from - heading(bearing(from, to) - turn) * step,
-        to + heading(bearing(from, to) + turn) * step,
-      ]
-    }
+    :angle(from, to) => arc_ends_and_middle(from, to, shortest_turn(observation.value))
   }
 }
 
 fn ray_ends(landmark: Point, reach: Vector) -> List<Point> {
   [landmark + reach / 1000.0, landmark + reach * 10.0]
+}
+
+// An angle of 0 has an endless arc, with no middle.
+fn arc_ends_and_middle(from: Point, to: Point, turn: F64) -> List<Point> {
+  (course, chord) = (bearing(from, to), distance(from, to))
+  bulge = chord / 2.0 / (turn / 2.0).to_radians().tan()
+  [
+    from - heading(course - turn) * (chord / 1000.0),
+    to + heading(course + turn) * (chord / 1000.0),
+    (from + to) / 2.0 + heading(course + 90.0) * bulge,
+  ].filter(point => point.is_finite())
 }
