@@ -1,6 +1,8 @@
 // Tries small angles, which fit from far enough away as well as wherever their landmarks line up.
 
-import ../core/scenes { are_at }
+import random
+import ../core/plane { heading }
+import ../core/scenes { are_at, exact, random_point }
 import ../locate { Observation, Point, angle, point, solve }
 
 const origin = Point { x: 0.0, y: 0.0 }
@@ -13,4 +15,17 @@ test "two transits give their position if one of them is a rounding error from 0
   northward = angle(point(0.0, 100.0), point(0.0, 150.0), 1e-14, 0.1)
   eastward = angle(point(80.0, 0.0), point(140.0, 0.0), 0.0, 0.1)
   expect is_only_at([northward, eastward], origin)
+}
+
+test "an exact transit gives its position with any sighting that crosses it" {
+  is_second_transit = each(false, true)
+  var rng = random.new(1)
+  for _ in 0..300 {
+    (truth, course) = (random_point(edit rng), 360.0 * rng.float())
+    (ahead, aside) = (heading(course), heading(course + 30.0 + 120.0 * rng.float()))
+    transit = exact(:angle(truth + ahead * 100.0, truth + ahead * 150.0), truth)
+    (near, far) = (truth + aside * 80.0, truth + aside * 140.0)
+    other = exact(if is_second_transit { :angle(near, far) } else { :bearing_to(near) }, truth)
+    expect is_only_at([transit, other], truth)
+  }
 }
