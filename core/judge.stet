@@ -4,7 +4,7 @@ import ./chi_square { rise_at_confidence, tail_probability }
 import ./fit { Fit }
 import ./observation { Observation }
 import ./search { best_fits, best_fits_from, panel, separation, usual_panel_size }
-import ./uncertainty { Ellipse, error_ellipse, is_dependent, runs_off }
+import ./uncertainty { Ellipse, error_ellipse, is_at_infinity, is_dependent, runs_off }
 
 pub type Probability = F64 where 0.0 < it < 1.0
 
@@ -155,6 +155,7 @@ fn pin_down(observations: [Observation], trials: [Trial], options: Options) -> L
   for trial in trials {
     Trial { fit, left_out } = trial
     used = without(observations, left_out)
+    if is_at_infinity(used, fit) { continue }
     if is_dependent(used, fit, sigmas) { return [] }
     if runs_off(used, fit, sigmas) { continue }
     ellipse = error_ellipse(used, fit, sigmas) else return []

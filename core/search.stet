@@ -70,8 +70,12 @@ fn is_same_place(observations: [Observation], better: Fit, worse: Fit) -> Bool {
   rounding_in_sigmas = 4.0 * F64.epsilon() * worse.position.length() * worse.steep.stiffness.sqrt()
   if gap_in_sigmas <= 1e-3 + min(rounding_in_sigmas, 1.0) { return true }
 
+  // However far off the better fit is, the ridge may be only a few sigmas from the worse one.
+  nearest = min(0.05, 1.0 / gap_in_sigmas)
   least_ridge = 1e-9 * (1.0 + worse.chi_square)
-  [0.5, 0.25, 0.75, 0.05].all(share => worse.rise_at(observations, gap * share) <= least_ridge)
+  [0.5, 0.25, 0.75, 0.05, nearest].all(
+    share => worse.rise_at(observations, gap * share) <= least_ridge
+  )
 }
 
 // Returns the indexes of up to `size` observations, each as unlike those before it as possible, so

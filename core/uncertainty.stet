@@ -123,6 +123,12 @@ pub fn runs_off(observations: [Observation], fit: Fit, sigmas: F64) -> Bool {
   })
 }
 
+// Whether a fit has run off so far that going farther makes no difference at all. Its position is
+// then just where the search gave up, and its shape may be nothing but rounding.
+pub fn is_at_infinity(observations: [Observation], fit: Fit) -> Bool {
+  runs_off(observations, fit, 1e-3)
+}
+
 // The curve through a fit along which one observation's quantity stays the same.
 data Contour {
   weight: F64,      // Its share of the fit's steep stiffness.
