@@ -3,7 +3,7 @@
 import random
 import ../core/plane { heading }
 import ../core/scenes { are_at, exact, random_point }
-import ../locate { Observation, Point, angle, point, solve }
+import ../locate { Observation, Point, angle, bearing_from, point, solve }
 
 const origin = Point { x: 0.0, y: 0.0 }
 
@@ -28,4 +28,9 @@ test "an exact transit gives its position with any sighting that crosses it" {
     other = exact(if is_second_transit { :angle(near, far) } else { :bearing_to(near) }, truth)
     expect is_only_at([transit, other], truth)
   }
+}
+
+test "a precise bearing gives no position if an angle leaves any distance along it open" {
+  hardly_apart = angle(point(60.0, -100.0), point(50.0, -100.0), 0.19, 0.5)
+  expect solve([bearing_from(origin, 0.0, 0.01), hardly_apart]).verdict is :underdetermined
 }
