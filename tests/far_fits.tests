@@ -34,3 +34,25 @@ test "a precise bearing gives no position if an angle leaves any distance along 
   hardly_apart = angle(point(60.0, -100.0), point(50.0, -100.0), 0.19, 0.5)
   expect solve([bearing_from(origin, 0.0, 0.01), hardly_apart]).verdict is :underdetermined
 }
+
+// From endlessly far along the bearing, the angle would read 0. The limit is 2.448 sigmas.
+test "a distant position on a bearing is given just if its angle can be told from none" {
+  (sigmas_from_none, is_known) = each((2.4, false), (2.5, true))
+  var rng = random.new(1)
+  for _ in 0..100 {
+    (station, ahead) = (random_point(edit rng), heading(360.0 * rng.float()))
+    truth = station + ahead * 10_000.0
+    bearing = exact(:bearing_from(station), truth, F64(10).pow(-3.0 * rng.float()))
+
+    // These are behind the station, so that their arc only crosses its ray once.
+    left = station - ahead * 150.0 + random_point(edit rng)
+    var gap = exact(:angle(left, left + ahead.perpendicular() * 10.0), truth)
+    gap.sigma = gap.value / sigmas_from_none
+
+    expect if is_known {
+      is_only_at([bearing, gap], truth)
+    } else {
+      solve([bearing, gap]).verdict is :underdetermined
+    }
+  }
+}
