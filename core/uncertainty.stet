@@ -116,11 +116,9 @@ fn fits_all_round(ranges: [Observation], center: Point, position: Point, sigmas:
 // Whether a fit is far outside the scene and could as well be at any greater distance. From far
 // enough away all landmarks line up, so small angles always have such a fit.
 pub fn runs_off(observations: [Observation], fit: Fit, sigmas: F64) -> Bool {
-  hub = scene_center(observations)
-  outward = fit.position - hub
-  outward.length() > 10.0 * scene_span(observations) and [2.0, 10.0, 1e6].all(factor => {
-    chi_square_at(observations, hub + outward * factor) <= fit.chi_square + sigmas.powi(2)
-  })
+  outward = fit.position - scene_center(observations)
+  outward.length() > 10.0 * scene_span(observations)
+    and [1.0, 9.0, 1e6].all(factor => fit.rise_at(observations, outward * factor) <= sigmas.powi(2))
 }
 
 // Whether a fit has run off so far that going farther makes no difference at all. Its position is
