@@ -2,7 +2,9 @@
 
 import random
 import ../core/scenes { are_at, exact, random_scene }
-import ../locate { Observation, Point, Report, angle, bearing_from, point, range, solve }
+import ../locate {
+  Observation, Point, Report, angle, bearing_from, bearing_to, point, range, solve,
+}
 
 const origin = Point { x: 0.0, y: 0.0 }
 
@@ -46,6 +48,16 @@ test "there's no position if one way out of a conflict leaves a whole line" {
   beside = range(point(20.0, 50.0), 5.0, 0.1)
   expect solve([far, beside]).verdict is :unique(_)
   expect solve([near, far, beside]).verdict is :conflicting
+}
+
+test "there's no position if one way out of a conflict leaves any distance open" {
+  post = point(23.5, -1.0)
+  sound: List<Observation> = [
+    bearing_to(post, 151.0, 1.0),
+    angle(post, point(30.0, -8.4), -1.0, 0.6),
+  ]
+  expect solve(sound).verdict is :underdetermined
+  expect solve(sound + [bearing_to(point(32.0, 20.0), 63.0, 1.0)]).verdict is :conflicting
 }
 
 test "a rejected range doesn't make a position of a fit that runs off" {
