@@ -1,7 +1,8 @@
 // Tries what's reported once an observation has been left out.
 
 import random
-import ../core/scenes { are_at, exact, random_scene }
+import ../core/plane { heading }
+import ../core/scenes { are_at, exact, random_point, random_scene }
 import ../locate {
   Observation, Point, Report, angle, bearing_from, bearing_to, point, range, solve,
 }
@@ -58,6 +59,25 @@ test "there's no position if one way out of a conflict leaves any distance open"
   ]
   expect solve(sound).verdict is :underdetermined
   expect solve(sound + [bearing_to(point(32.0, 20.0), 63.0, 1.0)]).verdict is :conflicting
+}
+
+test "sound observations aren't blamed for being too few to give a position" {
+  count = each(2, 3)
+  var rng = random.new(count), compared = 0
+  for _ in 0..200 {
+    truth = heading(360.0 * rng.float()) * 50_000.0
+    sound = List.filled_by(count, _ => {
+      (landmark, other) = (random_point(edit rng), random_point(edit rng))
+      exact(if rng.chance(0.3) { :bearing_to(landmark) } else { :angle(landmark, other) }, truth)
+    })
+
+    if solve(sound).verdict is not :underdetermined { continue }
+    compared += 1
+    stray = random_scene(edit rng, 1).observations
+    expect solve(sound + stray).verdict.fixes().all(fix => fix.left_out is none)
+  }
+
+  expect compared >= 50
 }
 
 test "a rejected range doesn't make a position of a fit that runs off" {
