@@ -142,7 +142,8 @@ fn drop_each_in_turn(
   trials.filter(trial => trial.fit.chi_square <= trials[0].fit.chi_square + margin)
 }
 
-// Returns the trials that are definite positions. None is, if a whole line or circle fits too.
+// Returns the trials that are definite positions. None is, if a whole line or circle fits too, or
+// if some choice of what to leave out only has fits that run off.
 fn pin_down(observations: [Observation], trials: [Trial], options: Options) -> List<Candidate> {
   claim result.all(
     found => trials.any(
@@ -162,7 +163,8 @@ fn pin_down(observations: [Observation], trials: [Trial], options: Options) -> L
     candidates.push(Candidate { fit, ellipse, left_out })
   }
 
-  candidates
+  is_each_placed = trials.all(trial => candidates.any(found => found.left_out == trial.left_out))
+  if is_each_placed { candidates } else { [] }
 }
 
 // Dropping almost anything resolves a slight conflict. A worse choice of what to drop is only worth
