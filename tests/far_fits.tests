@@ -56,3 +56,11 @@ test "a distant position on a bearing is given just if its angle can be told fro
     }
   }
 }
+
+test "two small angles from far away aren't taken for a unique position close by" {
+  truth = point(9000.0, 12_000.0)
+  northward = exact(:angle(point(0.0, 100.0), point(0.0, 150.0)), truth)
+  eastward = exact(:angle(point(80.0, 0.0), point(140.0, 0.0)), truth)
+  expect solve([northward, eastward]).verdict is :ambiguous(fixes)
+    and fixes.any(fix => are_at([fix.position], [truth], 1e-3))
+}
