@@ -64,3 +64,22 @@ test "two small angles from far away aren't taken for a unique position close by
   expect solve([northward, eastward]).verdict is :ambiguous(fixes)
     and fixes.any(fix => are_at([fix.position], [truth], 1e-3))
 }
+
+test "exact sightings from any distance give the true position, or none at all" {
+  count = each(2, 3)
+  var rng = random.new(count), located = 0
+  for _ in 0..300 {
+    truth = heading(360.0 * rng.float()) * F64(10).pow(3.0 + 2.0 * rng.float())
+    sightings = List.filled_by(count, _ => {
+      (landmark, other) = (random_point(edit rng), random_point(edit rng))
+      exact(if rng.chance(0.3) { :bearing_to(landmark) } else { :angle(landmark, other) }, truth)
+    })
+
+    verdict = solve(sightings).verdict
+    if verdict is :underdetermined { continue }
+    located += 1
+    expect verdict.fixes().any(fix => are_at([fix.position], [truth], truth.length() / 1000.0))
+  }
+
+  expect located >= 150
+}
