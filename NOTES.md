@@ -1,7 +1,7 @@
 # Notes
 
 ## Open questions
-- **Is a tiny angle a pair of landmarks in line, or a pair that's far away?** The readings can't say. If a near position fits, it's returned and the far fit is ignored, so that two transits give a position. That breaks rule 1 for someone who really is far away and has no range: with two angles to a cluster of landmarks 10 to 10,000 times smaller than its distance, about a quarter of random scenes got only wrong positions. Answering `underdetermined` would keep rule 1, but two transits would then give no position.
+- **Is a tiny angle a pair of landmarks in line, or a pair that's far away?** The readings can't say. If a near position fits, it's returned, and so is any far crossing. That still breaks rule 1 for someone who really is far away and has no range. With two angles to a cluster of landmarks 10 to 10,000 times smaller than its distance, 29% of random scenes got only ellipses that missed, though one was so large as to warn of it. With bearings in the mix there may be no far crossing, and 2% got a wrong position with no warning. Answering `underdetermined` whenever any greater distance fits would end that, but transits would then give no position.
 - **What if dropping any of several observations resolves a conflict?** Three ranges with one blunder are like that, since any two of them agree. Picking one would be a guess, so the verdict is `disputed`, nothing is rejected, and each position names the observation that it leaves out. But if the choices lead to the same place, each inside the other's ellipse, the observation whose removal helps most is rejected.
 - **What is "used" when there's no position?** An observation is rejected only when it's singled out as the cause of a conflict. All the others are listed as used, whatever the verdict.
 - **Does an observation count if it's too rough to add anything?** A tape of 0.5 m, with a compass bearing or a rough beacon from 100 m away, fits all the way round the tape's circle. That still says where I am, so it gives a position, whose ellipse is larger than the circle. The same goes for a long tape and a hopeless bearing, so look at the ellipse.
@@ -23,6 +23,6 @@
 - Independence is judged by the expected errors, at the options' `confidence`. By default, two bearings that are good to 1° have to cross at more than about 3.5°, and two ranges that are good to 1 m need landmarks more than about 3.5 m apart.
 - Ranges count as one if their errors can't tell their landmarks apart, or if they fit all the way round a circle. Either way the landmarks have to be inside that circle.
 - Repeats of one measurement are underdetermined, even if they disagree. Ranges to landmarks that are only close together can conflict.
-- If one way of resolving a conflict leaves too few independent observations, the verdict is `conflicting`, since the position could then be anywhere along a curve.
-- From far enough away all landmarks line up, so small angles always fit there. A fit that's over ten times the scene's span away, and could as well be at any greater distance, isn't a position. If there's no other, the verdict is `underdetermined`.
+- If one way of resolving a conflict leaves too few independent observations, the verdict is `conflicting`, since the position could then be anywhere along a curve, or at any distance.
+- From far enough away all landmarks line up, so small angles always fit there. A fit that's over ten times the scene's span away, and could as well be at any greater distance, is only returned beside one whose distance is known. If there's no other, the verdict is `underdetermined`. A fit that's best at infinity, as for angles of exactly 0, is never returned.
 - A position may be on a sighted landmark, if the other observations put it there.

@@ -39,10 +39,16 @@ test "two angles among three landmarks give one position" {
   expect is_only_at([angle(west, north, 90.0, 0.1), angle(north, east, 45.0, 0.1)], origin)
 }
 
-test "two pairs of landmarks that line up give one position" {
+test "two pairs of landmarks that line up give one position, and a far one if they nearly do" {
   northward = angle(point(0.0, 100.0), point(0.0, 150.0), each(-0.02, 0.0, 0.02), 0.1)
   eastward = angle(point(80.0, 0.0), point(140.0, 0.0), each(-0.02, 0.0, 0.02), 0.1)
-  expect is_only_at([northward, eastward], origin, 0.2)
+  if northward.value == 0.0 and eastward.value == 0.0 {
+    expect is_only_at([northward, eastward], origin)
+  } else {
+    expect positions(solve([northward, eastward])).sorted_by(place => place.length()) is [near, far]
+      and near.length() <= 0.2
+      and far.length() > 50_000.0
+  }
 }
 
 test "circles that touch, or miss by less than their errors, give one position" {

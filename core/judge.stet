@@ -26,7 +26,7 @@ pub type Finding = located(List<Candidate>) | underdetermined | conflicting
 // `left_out` is the index of the observation that the fit had to do without, if there is one.
 pub data Candidate { fit: Fit, ellipse: Ellipse, left_out: Int? }
 
-// A fit that hasn't yet been found to be a definite position.
+// A fit that hasn't yet been found to be a position.
 data Trial { fit: Fit, left_out: Int? }
 
 pub fn weigh(
@@ -142,8 +142,9 @@ fn drop_each_in_turn(
   trials.filter(trial => trial.fit.chi_square <= trials[0].fit.chi_square + margin)
 }
 
-// Returns the trials that are definite positions. None is, if a whole line or circle fits too, or
-// if some choice of what to leave out only has fits that run off.
+// Returns the trials that are positions. None is, if a whole line or circle fits too, or if some
+// choice of what to leave out only has fits that run off. Beside a bounded fit, one that runs off
+// is kept, so that the other can't pass for unique.
 fn pin_down(observations: [Observation], trials: [Trial], options: Options) -> List<Candidate> {
   claim result.all(
     found => trials.any(
@@ -152,19 +153,18 @@ fn pin_down(observations: [Observation], trials: [Trial], options: Options) -> L
   )
 
   sigmas = options.sigmas()
-  var candidates = List<Candidate>()
+  var candidates = List<Candidate>(), bounded_choices = List<Int?>()
   for trial in trials {
     Trial { fit, left_out } = trial
     used = without(observations, left_out)
     if is_at_infinity(used, fit) { continue }
     if is_dependent(used, fit, sigmas) { return [] }
-    if runs_off(used, fit, sigmas) { continue }
+    if not runs_off(used, fit, sigmas) { bounded_choices.push(left_out) }
     ellipse = error_ellipse(used, fit, sigmas) else return []
     candidates.push(Candidate { fit, ellipse, left_out })
   }
 
-  is_each_placed = trials.all(trial => candidates.any(found => found.left_out == trial.left_out))
-  if is_each_placed { candidates } else { [] }
+  if trials.all(trial => bounded_choices.has(trial.left_out)) { candidates } else { [] }
 }
 
 // Dropping almost anything resolves a slight conflict. A worse choice of what to drop is only worth

@@ -80,11 +80,21 @@ test "sound observations aren't blamed for being too few to give a position" {
   expect compared >= 50
 }
 
-test "a rejected range doesn't make a position of a fit that runs off" {
+test "a rejected range doesn't make a position of a fit at infinity" {
+  northward = angle(point(0.0, 100.0), point(0.0, 150.0), 0.0, 0.1)
+  eastward = angle(point(80.0, 0.0), point(140.0, 0.0), 0.0, 0.1)
+  report = solve([northward, northward, eastward, eastward, range(point(50.0, 50.0), 5.0, 0.1)])
+  expect report.rejected == [4] and are_at(positions(report), [origin])
+}
+
+test "a rejected range doesn't rule out a far crossing" {
   northward = angle(point(0.0, 100.0), point(0.0, 150.0), 0.02, 0.1)
   eastward = angle(point(80.0, 0.0), point(140.0, 0.0), each(-0.02, 0.02), 0.1)
   report = solve([northward, northward, eastward, eastward, range(point(50.0, 50.0), 5.0, 0.1)])
-  expect report.rejected == [4] and are_at(positions(report), [origin], 0.2)
+  expect report.rejected == [4]
+  expect positions(report).sorted_by(place => place.length()) is [near, far]
+    and near.length() <= 0.2
+    and far.length() > 50_000.0
 }
 
 fn row_of_ranges(count: Size, position: Point) -> List<Observation> {
