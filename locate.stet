@@ -127,6 +127,11 @@ pub fn solve(observations: [Observation], options: Options = Options {}) -> Repo
     result.rejected.is_empty() and result.verdict is not :disputed(_) | :conflicting
   }
 
+  // Every ellipse is drawn around its own fix.
+  claim if succeeds {
+    every fix in result.verdict.fixes() { identical(fix.ellipse.center, fix.position) }
+  }
+
   // At every fix, each observation's residual is at its own index.
   claim if succeeds {
     every fix in result.verdict.fixes() { has_residuals_of(fix, observations) }

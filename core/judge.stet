@@ -56,6 +56,10 @@ pub fn weigh(
     candidates.all(found => found.fit.is_scored_by(all_but(observations, found.left_out)))
   }
 
+  claim if result is :located(candidates) {
+    candidates.all(found => identical(found.ellipse.center, found.fit.position))
+  }
+
   // If the search finds a place where all of the observations agree, none of them is blamed.
   claim if best_fits(observations, options.margin(), panel_size)
       .any(fit => passes_test(fit.chi_square, observations.size, none, options)) {
@@ -151,6 +155,8 @@ fn pin_down(observations: [Observation], trials: [Trial], options: Options) -> L
       trial => trial.left_out == found.left_out and identical(trial.fit, found.fit)
     )
   )
+
+  claim result.all(found => identical(found.ellipse.center, found.fit.position))
 
   sigmas = options.sigmas()
   var candidates = List<Candidate>(), bounded_choices = List<Int?>()

@@ -19,6 +19,8 @@ pub fn Ellipse.contains(self, point: Point) -> Bool {
 // Returns the ellipse of the least squares covariance, with corrections that only matter where the
 // observations are far from linear across it. It's none if nothing bounds it.
 pub fn error_ellipse(observations: [Observation], fit: Fit, sigmas: F64) -> Ellipse? {
+  claim if result is some(ellipse) { identical(ellipse.center, fit.position) }
+
   contours = observations.map(observation => Contour.of(observation, fit))
   bend = Spread.of(contours.map(contour => (contour.blurred_curvature(sigmas), contour.weight)))
   wobble = Spread.of(contours.map(contour => (contour.tilt_sigma, contour.weight)))
