@@ -3,7 +3,11 @@
 ## Open questions
 - **Is a tiny angle a pair of landmarks in line, or a pair that's far away?** The readings can't say. If a near position fits, it's returned, and so is any far crossing. That still breaks rule 1 for someone who really is far away and has no range. With two angles to a cluster of landmarks 10 to 10,000 times smaller than its distance, 29% of random scenes got only ellipses that missed, though one was so large as to warn of it. With bearings in the mix there may be no far crossing, and 2% got a wrong position with no warning. Answering `underdetermined` whenever any greater distance fits would end that, but transits would then give no position.
 - **What if dropping any of several observations resolves a conflict?** Three ranges with one blunder are like that, since any two of them agree. Picking one would be a guess, so the verdict is `disputed`, nothing is rejected, and each position names the observation that it leaves out. But if the choices lead to the same place, each inside the other's ellipse, the observation whose removal helps most is rejected.
+- **Should a tie between suspects be a dispute, even at the same place?** Half a meter from a landmark, two bearings of it that disagree can each put me on the landmark, with the same chi-square. One is rejected, which may be the sound one, and the thin ellipse then points the wrong way.
+- **Should independence be judged more strictly than the ellipses are drawn?** Both use `confidence`. So 2 to 4% of noisy sightings along one line, or on a danger circle, get a position, and about half of those ellipses miss. Asking for a one-sigma ellipse lets far more through. Using `false_alarm_rate` would make it rare, but would refuse more narrow crossings.
+- **Should repeats that disagree be a conflict?** Tapes of 5 m and 50 m to one landmark, and nothing else, are `underdetermined`, with no hint that one is wrong.
 - **What is "used" when there's no position?** An observation is rejected only when it's singled out as the cause of a conflict. All the others are listed as used, whatever the verdict.
+- **Should a mirror image be kept if it only just fails the chi-square test?** Two images that fit almost equally, but fall either side of the limit, give a `unique` verdict. That keeps rule 6 at the cost of rule 2, and loses the true one about as rarely as a false alarm.
 - **Does an observation count if it's too rough to add anything?** A tape of 0.5 m, with a compass bearing or a rough beacon from 100 m away, fits all the way round the tape's circle. That still says where I am, so it gives a position, whose ellipse is larger than the circle. The same goes for a long tape and a hopeless bearing, so look at the ellipse.
 - **Where is an angle measured?** At the unknown point, between two landmarks, as with a sextant. An angle that's turned at a landmark can be given as a bearing from it.
 
