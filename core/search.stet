@@ -54,7 +54,7 @@ pub fn best_fits_from(observations: [Observation], starts: [Point], margin: F64)
 // is near one of them, though it may be far from where rough observations cross.
 fn firmest_crossings(observations: [Observation], position: Point) -> List<Point> {
   slopes = observations.map(given => given.quantity.gradient_at(position) / given.sigma)
-  first = slopes.find_max_by(slope => slope.length_squared()) else return []
+  first = slopes.find_max_by(slope => slope.length_squared()) else panic("there's a slope")
   second =
     slopes.find_max_by(slope => slope.cross(slopes[first]).abs()) else panic("there's a slope")
   crossings(observations[first], observations[second])
