@@ -1,7 +1,11 @@
 // Tries that `confidence` sizes the ellipses, and does nothing else.
 
-import ../core/scenes { are_at }
-import ../locate { Observation, Options, Point, bearing_from, point, range, solve }
+import random { Rng }
+import ../core/plane { heading }
+import ../core/scenes { are_at, noisy, random_point, random_scene }
+import ../locate {
+  Observation, Options, Point, Report, angle, bearing_from, bearing_to, point, range, solve,
+}
 
 const origin = Point { x: 0.0, y: 0.0 }
 
@@ -27,4 +31,71 @@ test "both mirror images get the ellipse that's asked for" {
   expect solve(tapes, Options { confidence }).verdict is :ambiguous(fixes)
     and are_at(fixes.map(fix => fix.position), [point(3.0, 4.0), point(3.0, -4.0)])
     and fixes.all(fix => fix.ellipse.semi_major.is_near(semi_major, 1e-4))
+}
+
+// The bearing only touches the angle's circle, and chi-square never rises by more than 20 along it.
+test "an ellipse stays finite, and grows, where the region that it stands for is endless" {
+  touching = [
+    angle(point(40.0, 0.0), point(20.0, 20.0), 315.0, 10.0),
+    bearing_to(point(0.0, 40.0), 0.0, 10.0),
+  ]
+
+  var smaller = 0.0
+  for confidence in [1e-300, 0.3935, 0.95, 0.999, 1.0 - 1e-6, 1.0 - 1e-9, 1.0 - 1e-15] {
+    :unique(fix) =
+      solve(touching, Options { confidence }).verdict else panic("expected one position")
+    expect smaller < fix.ellipse.semi_major < F64.infinity()
+    expect 0.0 < fix.ellipse.semi_minor <= fix.ellipse.semi_major
+    smaller = fix.ellipse.semi_major
+  }
+}
+
+// Each of these is near a different line between one verdict and another.
+type CloseCall = danger_circle | clustered_ranges | distant_sightings | slight_conflict
+
+fn CloseCall.draw(self, edit rng: Rng) -> List<Observation> {
+  count = rng.between(2, 4)
+  truth = heading(360.0 * rng.float()) * 100.0
+  match self {
+    :danger_circle => List.filled_by(count, _ => {
+      (from, to) = (heading(360.0 * rng.float()), heading(360.0 * rng.float()))
+      noisy(edit rng, :angle(from * 100.0, to * 100.0), truth)
+    })
+    :clustered_ranges => List.filled_by(count, _ => {
+      landmark = random_point(edit rng) / 200.0
+      noisy(edit rng, :range(landmark), truth)
+    })
+    :distant_sightings => List.filled_by(count, _ => {
+      (from, to) = (random_point(edit rng), random_point(edit rng))
+      noisy(edit rng, :angle(from, to), truth * 200.0)
+    })
+    :slight_conflict => {
+      var observations = random_scene(edit rng, count + 2).observations
+      observations[0].value += 6.0 * observations[0].sigma
+      observations
+    }
+  }
+}
+
+fn without_ellipses(take report: Report) -> Report {
+  blank = locate.Ellipse { center: origin, semi_major: 0.0, semi_minor: 0.0, bearing: 0.0 }
+  match edit report.verdict {
+    :unique(fix) => fix.ellipse = blank
+    :ambiguous(fixes) | :disputed(fixes) => for edit fix in fixes { fix.ellipse = blank }
+    :conflicting | :underdetermined => {}
+  }
+
+  report
+}
+
+test "confidence changes nothing in any report but its ellipses" {
+  kind = each(CloseCall.all)
+  var rng = random.new(1)
+  for _ in 0..60 {
+    observations = kind.draw(edit rng)
+    usual = without_ellipses(solve(observations))
+    for confidence in [1e-9, 0.3935, 0.999_999] {
+      expect without_ellipses(solve(observations, Options { confidence })) == usual
+    }
+  }
 }

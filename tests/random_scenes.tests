@@ -199,7 +199,8 @@ fn extreme_observation(edit rng: Rng) -> Observation {
 test "the most extreme numbers that are accepted give finite answers" (seed: u32) {
   var rng = random.new(seed), observations = List<Observation>()
   for _ in 0..rng.between(2, 4) { observations.push(extreme_observation(edit rng)) }
-  for fix in solve(observations).verdict.fixes() {
+  confidence = each(1e-300, 0.95, 1.0 - 1e-16)
+  for fix in solve(observations, locate.Options { confidence }).verdict.fixes() {
     expect fix.position.is_finite() and fix.residuals.all(residual => residual.sigmas.is_finite())
     expect 0.0 < fix.ellipse.semi_minor <= fix.ellipse.semi_major < F64.infinity()
     expect 0.0 <= fix.ellipse.bearing < 180.0

@@ -13,15 +13,16 @@ fn positions(report: Report) -> List<Point> { report.verdict.fixes().map(fix => 
 
 test "a fix that leaves out an observation is what the others would give alone" {
   count = each(3, 4, 6, 12)
+  options = locate.Options { confidence: each(0.3935, 0.95) }
   var rng = random.new(count), compared = 0
   for _ in 0..25 {
     var scene = random_scene(edit rng, count)
     _ = scene.blunder(edit rng)
-    for fix in solve(scene.observations).verdict.fixes() {
+    for fix in solve(scene.observations, options).verdict.fixes() {
       var others = copy scene.observations
       _ = others.remove(fix.left_out else continue)
       compared += 1
-      expect solve(others).verdict.fixes().any(alone => {
+      expect solve(others, options).verdict.fixes().any(alone => {
         are_at([alone.ellipse.center], [fix.position], 1e-4)
           and (alone.ellipse.semi_major / fix.ellipse.semi_major).is_near(1.0, 1e-4)
           and (alone.ellipse.semi_minor / fix.ellipse.semi_minor).is_near(1.0, 1e-4)
