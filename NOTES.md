@@ -2,9 +2,8 @@
 
 ## Open questions
 - **Is a tiny angle a pair of landmarks in line, or a pair that's far away?** The readings can't say. If a near position fits, it's returned, and so is any far crossing. That still breaks rule 1 for someone who really is far away and has no range. With two angles to a cluster of landmarks 10 to 10,000 times smaller than its distance, 29% of random scenes got only ellipses that missed, though one was so large as to warn of it. With bearings in the mix there may be no far crossing, and 2% got a wrong position with no warning. Answering `underdetermined` whenever any greater distance fits would end that, but transits would then give no position.
-- **What if dropping any of several observations resolves a conflict?** Three ranges with one blunder are like that, since any two of them agree. Picking one would be a guess, so the verdict is `disputed`, nothing is rejected, and each position names the observation that it leaves out. But if the choices lead to the same place, each inside the other's ellipse, the observation whose removal helps most is rejected.
+- **What if dropping any of several observations resolves a conflict?** Three ranges with one blunder are like that, since any two of them agree. Picking one would be a guess, so the verdict is `disputed`, nothing is rejected, and each position names the observation that it leaves out. But if the choices lead to the same place, each inside the other's 95% ellipse, the observation whose removal helps most is rejected.
 - **Should a tie between suspects be a dispute, even at the same place?** Half a meter from a landmark, two bearings of it that disagree can each put me on the landmark, with the same chi-square. One is rejected, which may be the sound one, and the thin ellipse then points the wrong way.
-- **Should independence be judged more strictly than the ellipses are drawn?** Both use `confidence`. So 2 to 4% of noisy sightings along one line, or on a danger circle, get a position, and about half of those ellipses miss. Asking for a one-sigma ellipse lets far more through. Using `false_alarm_rate` would make it rare, but would refuse more narrow crossings.
 - **Should repeats that disagree be a conflict?** Tapes of 5 m and 50 m to one landmark, and nothing else, are `underdetermined`, with no hint that one is wrong.
 - **What is "used" when there's no position?** An observation is rejected only when it's singled out as the cause of a conflict. All the others are listed as used, whatever the verdict.
 - **Should a mirror image be kept if it only just fails the chi-square test?** Two images that fit almost equally, but fall either side of the limit, give a `unique` verdict. That keeps rule 6 at the cost of rule 2, and loses the true one about as rarely as a false alarm.
@@ -18,15 +17,17 @@
 4. Each of my observations is listed exactly once, as used or rejected, and has a residual at every position.
 5. Bearings a full turn apart mean the same thing.
 6. I never get a position that its observations contradict, and none of them is rejected unless that resolves a conflict.
+7. Changing `confidence` changes my ellipses and nothing else in the report.
 
 ## Other rules
 - Observations conflict when no position passes a chi-square test at `false_alarm_rate`. The test is on their total, so among hundreds of sound observations, one that's a few sigmas out is still used.
 - Curves that miss each other by no more than their errors explain give a position in the gap.
 - A second position is plausible if it passes that test too, and its chi-square is within `-2 ln(false_alarm_rate)` of the best, which is 13.8 by default.
 - Mirror images are both returned even if their ellipses overlap. Those that tie come in no promised order.
-- Independence is judged by the expected errors, at the options' `confidence`. By default, two bearings that are good to 1° have to cross at more than about 3.5°, and two ranges that are good to 1 m need landmarks more than about 3.5 m apart.
+- Independence is judged by the expected errors, always at 95%. So two bearings that are good to 1° have to cross at more than about 3.5°, and two ranges that are good to 1 m need landmarks more than about 3.5 m apart.
 - Ranges count as one if their errors can't tell their landmarks apart, or if they fit all the way round a circle. Either way the landmarks have to be inside that circle.
 - Repeats of one measurement are underdetermined, even if they disagree. Ranges to landmarks that are only close together can conflict.
 - If one way of resolving a conflict leaves too few independent observations, the verdict is `conflicting`, since the position could then be anywhere along a curve, or at any distance.
 - From far enough away all landmarks line up, so small angles always fit there. A fit that's over ten times the scene's span away, and could as well be at any greater distance, is only returned beside one whose distance is known. If there's no other, the verdict is `underdetermined`. A fit that's best at infinity, as for angles of exactly 0, is never returned.
+- Every ellipse is finite. If the region is bounded at 95% but endless at the `confidence` that's asked for, it's drawn as a circle of some 1e16 times the scene's span.
 - A position may be on a sighted landmark, if the other observations put it there.

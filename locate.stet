@@ -17,9 +17,15 @@ pub type Point = plane.Point
 pub type Quantity = observation.Quantity
 pub type Observation = observation.Observation
 pub type Flaw = observation.Flaw
-pub type Probability = judge.Probability
-pub type Options = judge.Options
 pub type Ellipse = uncertainty.Ellipse
+pub type Probability = F64 where 0.0 < it < 1.0
+
+pub data Options {
+  // How often an ellipse should hold the true position. It changes nothing else.
+  confidence: Probability = 0.95,
+  // How often sound observations may be taken for a conflict, just by chance.
+  false_alarm_rate: Probability = 0.001,
+}
 
 // `used` and `rejected` are indexes of observations, in order. Each is in exactly one of them.
 pub data Report { verdict: Verdict, used: List<Int>, rejected: List<Int> }
@@ -109,7 +115,7 @@ pub fn solve(observations: [Observation], options: Options = Options {}) -> Repo
   // Every fix passed the chi-square test, for the number of observations that it uses.
   claim if succeeds {
     every fix in result.verdict.fixes() {
-      judge.passes_test(fix.chi_square, observations.size, fix.left_out, options)
+      judge.passes_test(fix.chi_square, observations.size, fix.left_out, options.false_alarm_rate)
     }
   }
 
@@ -122,9 +128,15 @@ pub fn solve(observations: [Observation], options: Options = Options {}) -> Repo
 
   // If the search finds a place where all of the observations agree, none of them is blamed.
   claim if succeeds
-      and search.best_fits(observations, options.margin())
-        .any(fit => judge.passes_test(fit.chi_square, observations.size, none, options)) {
+      and search.best_fits(observations, judge.margin_at(options.false_alarm_rate)).any(
+        fit => judge.passes_test(fit.chi_square, observations.size, none, options.false_alarm_rate)
+      ) {
     result.rejected.is_empty() and result.verdict is not :disputed(_) | :conflicting
+  }
+
+  // The positions, their order and what they leave out are all decided without `confidence`.
+  claim if succeeds {
+    result.verdict.restates(judge.weigh(observations, options.false_alarm_rate))
   }
 
   // Every ellipse is drawn around its own fix.
@@ -197,9 +209,9 @@ fn verdict_on(observations: [Observation], options: Options) -> Verdict {
   claim if result is :ambiguous(fixes) { fixes.all(fix => fix.left_out == fixes[0].left_out) }
   claim if observations.size < 2 { result is :underdetermined }
 
-  match judge.weigh(observations, options) {
+  match judge.weigh(observations, options.false_alarm_rate) {
     :located(candidates) => {
-      fixes = candidates.map(candidate => Fix.of(observations, candidate))
+      fixes = candidates.map(candidate => Fix.of(observations, candidate, options.confidence))
       if fixes is [only] { return :unique(only) }
       is_blame_settled = fixes.all(fix => fix.left_out == fixes[0].left_out)
       if is_blame_settled { :ambiguous(fixes) } else { :disputed(fixes) }
@@ -209,17 +221,28 @@ fn verdict_on(observations: [Observation], options: Options) -> Verdict {
   }
 }
 
-fn Fix.of(observations: [Observation], candidate: judge.Candidate) -> Fix {
+fn Fix.of(observations: [Observation], candidate: judge.Candidate, confidence: Probability) -> Fix {
   fit = candidate.fit
   Fix {
     position: fit.position,
-    ellipse: candidate.ellipse,
+    ellipse: candidate.ellipse_at(observations, confidence),
     residuals: observations.map(given => {
       amount = given.residual(fit.position)
       Residual { amount, sigmas: amount / given.sigma }
     }),
     left_out: candidate.left_out,
     chi_square: fit.chi_square,
+  }
+}
+
+spec fn Verdict.restates(self, finding: judge.Finding) -> Bool {
+  match finding {
+    :located(candidates) => @fixes().size == candidates.size and every index, fix in @fixes() {
+      identical(fix.position, candidates[index].fit.position)
+        and fix.left_out == candidates[index].left_out
+    }
+    :underdetermined => self is :underdetermined
+    :conflicting => self is :conflicting
   }
 }
 

@@ -4,34 +4,35 @@ import ./chi_square { rise_at_confidence, tail_probability }
 import ./fit { Fit }
 import ./observation { Observation }
 import ./search { best_fits, best_fits_from, panel, separation, usual_panel_size }
-import ./uncertainty { Ellipse, error_ellipse, is_at_infinity, is_dependent, runs_off }
+import ./uncertainty { Ellipse, error_ellipse, horizon, is_at_infinity, is_dependent, runs_off }
 
-pub type Probability = F64 where 0.0 < it < 1.0
-
-pub data Options {
-  // How often an ellipse should hold the true position.
-  confidence: Probability = 0.95,
-  // How often sound observations may be taken for a conflict, just by chance.
-  false_alarm_rate: Probability = 0.001,
-}
-
-// Returns the radius of an ellipse, in standard deviations.
-fn Options.sigmas(self) -> F64 { rise_at_confidence(@confidence).sqrt() }
+// Fits are judged by their 95% regions, whatever size of ellipse the caller wants drawn. This is
+// the radius of one, in standard deviations.
+const judging_sigmas = rise_at_confidence(0.95).sqrt()
 
 // Returns how much worse than the best fit another can be, in chi-square, and still be plausible.
-pub fn Options.margin(self) -> F64 { -2.0 * @false_alarm_rate.ln() }
+pub fn margin_at(false_alarm_rate: F64) -> F64 { -2.0 * false_alarm_rate.ln() }
 
 pub type Finding = located(List<Candidate>) | underdetermined | conflicting
 
 // `left_out` is the index of the observation that the fit had to do without, if there is one.
+// `ellipse` is the one that it's judged by.
 pub data Candidate { fit: Fit, ellipse: Ellipse, left_out: Int? }
+
+// Returns the ellipse that should hold the true position with this probability.
+pub fn Candidate.ellipse_at(self, observations: [Observation], confidence: F64) -> Ellipse {
+  sigmas = rise_at_confidence(confidence).sqrt()
+  if sigmas == judging_sigmas { return @ellipse }
+  used = without(observations, @left_out)
+  error_ellipse(used, @fit, sigmas) else horizon(used, @fit, sigmas)
+}
 
 // A fit that hasn't yet been found to be a position.
 data Trial { fit: Fit, left_out: Int? }
 
 pub fn weigh(
   observations: [Observation],
-  options: Options,
+  false_alarm_rate: F64,
   panel_size: Size = usual_panel_size,
 ) -> Finding {
   claim if observations.size < 2 { result is :underdetermined }
@@ -48,7 +49,9 @@ pub fn weigh(
 
   claim if result is :located(candidates) {
     candidates.all(
-      found => passes_test(found.fit.chi_square, observations.size, found.left_out, options)
+      found => passes_test(
+        found.fit.chi_square, observations.size, found.left_out, false_alarm_rate,
+      )
     )
   }
 
@@ -61,8 +64,8 @@ pub fn weigh(
   }
 
   // If the search finds a place where all of the observations agree, none of them is blamed.
-  claim if best_fits(observations, options.margin(), panel_size)
-      .any(fit => passes_test(fit.chi_square, observations.size, none, options)) {
+  claim if best_fits(observations, margin_at(false_alarm_rate), panel_size)
+      .any(fit => passes_test(fit.chi_square, observations.size, none, false_alarm_rate)) {
     match result {
       :located(candidates) => candidates.all(found => found.left_out is none)
       :underdetermined => true
@@ -72,15 +75,15 @@ pub fn weigh(
 
   if measure_one_thing(observations) { return :underdetermined }
 
-  fits = best_fits(observations, options.margin(), panel_size)
-  consistent = fits.filter(fit => is_consistent(fit, observations.size, options))
+  fits = best_fits(observations, margin_at(false_alarm_rate), panel_size)
+  consistent = fits.filter(fit => is_consistent(fit, observations.size, false_alarm_rate))
   if consistent.is_empty() {
-    trials = drop_each_in_turn(observations, fits, options, panel_size)
-    candidates = without_lesser_suspects(pin_down(observations, trials, options))
+    trials = drop_each_in_turn(observations, fits, false_alarm_rate, panel_size)
+    candidates = without_lesser_suspects(pin_down(observations, trials))
     if candidates.is_empty() { :conflicting } else { :located(candidates) }
   } else {
     trials = consistent.map(fit => Trial { fit, left_out: none })
-    candidates = pin_down(observations, trials, options)
+    candidates = pin_down(observations, trials)
     if candidates.is_empty() { :underdetermined } else { :located(candidates) }
   }
 }
@@ -91,10 +94,10 @@ fn measure_one_thing(observations: [Observation]) -> Bool {
 }
 
 // Whether the expected errors of `count` observations can explain what's left over at a fit.
-fn is_consistent(fit: Fit, count: Size, options: Options) -> Bool {
+fn is_consistent(fit: Fit, count: Size, false_alarm_rate: F64) -> Bool {
   // A position uses up two degrees of freedom, but two curves that miss still leave a gap to
   // explain.
-  tail_probability(fit.chi_square, max(count - 2, 1)) >= options.false_alarm_rate
+  tail_probability(fit.chi_square, max(count - 2, 1)) >= false_alarm_rate
 }
 
 // Returns the consistent fits that leave out one observation, best first, as far as they rival the
@@ -102,7 +105,7 @@ fn is_consistent(fit: Fit, count: Size, options: Options) -> Bool {
 fn drop_each_in_turn(
   observations: [Observation],
   compromises: [Fit],
-  options: Options,
+  false_alarm_rate: F64,
   panel_size: Size,
 ) -> List<Trial> {
   require observations.size >= 2
@@ -111,12 +114,12 @@ fn drop_each_in_turn(
   claim result.all(trial => trial.left_out is not none)
   claim result.all(trial => trial.fit.is_scored_by(all_but(observations, trial.left_out)))
   claim result.all(
-    trial => passes_test(trial.fit.chi_square, observations.size, trial.left_out, options)
+    trial => passes_test(trial.fit.chi_square, observations.size, trial.left_out, false_alarm_rate)
   )
 
   // If the culprit isn't on the panel, there's no need for a new search. The answer is near where
   // the panel alone puts it, or if the blunder is slight, near the compromise.
-  margin = options.margin()
+  margin = margin_at(false_alarm_rate)
   members = panel(observations, panel_size)
   panel_fits = best_fits(members.map(index => observations[index]), margin, panel_size)
   leads = (panel_fits + compromises).map(fit => fit.position)
@@ -127,7 +130,9 @@ fn drop_each_in_turn(
     invariant trials.all(trial => trial.left_out is not none)
     invariant trials.all(trial => trial.fit.is_scored_by(all_but(observations, trial.left_out)))
     invariant trials.all(
-      trial => passes_test(trial.fit.chi_square, observations.size, trial.left_out, options)
+      trial => passes_test(
+        trial.fit.chi_square, observations.size, trial.left_out, false_alarm_rate,
+      )
     )
 
     rest = without(observations, index)
@@ -138,7 +143,9 @@ fn drop_each_in_turn(
     }
 
     for fit in fits {
-      if is_consistent(fit, rest.size, options) { trials.push(Trial { fit, left_out: index }) }
+      if is_consistent(fit, rest.size, false_alarm_rate) {
+        trials.push(Trial { fit, left_out: index })
+      }
     }
   }
 
@@ -149,7 +156,7 @@ fn drop_each_in_turn(
 // Returns the trials that are positions. None is, if a whole line or circle fits too, or if some
 // choice of what to leave out only has fits that run off. Beside a bounded fit, one that runs off
 // is kept, so that the other can't pass for unique.
-fn pin_down(observations: [Observation], trials: [Trial], options: Options) -> List<Candidate> {
+fn pin_down(observations: [Observation], trials: [Trial]) -> List<Candidate> {
   claim result.all(
     found => trials.any(
       trial => trial.left_out == found.left_out and identical(trial.fit, found.fit)
@@ -158,15 +165,14 @@ fn pin_down(observations: [Observation], trials: [Trial], options: Options) -> L
 
   claim result.all(found => identical(found.ellipse.center, found.fit.position))
 
-  sigmas = options.sigmas()
   var candidates = List<Candidate>(), bounded_choices = List<Int?>()
   for trial in trials {
     Trial { fit, left_out } = trial
     used = without(observations, left_out)
     if is_at_infinity(used, fit) { continue }
-    if is_dependent(used, fit, sigmas) { return [] }
-    if not runs_off(used, fit, sigmas) { bounded_choices.push(left_out) }
-    ellipse = error_ellipse(used, fit, sigmas) else return []
+    if is_dependent(used, fit, judging_sigmas) { return [] }
+    if not runs_off(used, fit, judging_sigmas) { bounded_choices.push(left_out) }
+    ellipse = error_ellipse(used, fit, judging_sigmas) else return []
     candidates.push(Candidate { fit, ellipse, left_out })
   }
 
@@ -209,9 +215,14 @@ spec fn can_leave_out(observations: [Observation], left_out: Int?) -> Bool {
 }
 
 // Whether a fit to `count` observations, less any that's left out, passes the chi-square test.
-pub spec fn passes_test(chi_square: F64, count: Size, left_out: Int?, options: Options) -> Bool {
+pub spec fn passes_test(
+  chi_square: F64,
+  count: Size,
+  left_out: Int?,
+  false_alarm_rate: F64,
+) -> Bool {
   spare = if left_out is none { count - 2 } else { count - 3 }
-  tail_probability(chi_square, if spare < 1 { 1 } else { spare }) >= options.false_alarm_rate
+  tail_probability(chi_square, if spare < 1 { 1 } else { spare }) >= false_alarm_rate
 }
 
 pub spec fn all_but(observations: [Observation], left_out: Int?) -> [Observation] {

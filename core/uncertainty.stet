@@ -41,6 +41,13 @@ pub fn error_ellipse(observations: [Observation], fit: Fit, sigmas: F64) -> Elli
   }
 }
 
+// Returns a circle to draw for a region that nothing bounds. It reaches so far that the whole scene
+// is lost in rounding, which is about where an ellipse ends if only rounding bounds it.
+pub fn horizon(observations: [Observation], fit: Fit, sigmas: F64) -> Ellipse {
+  radius = sigmas * scene_span(observations) / F64.epsilon()
+  Ellipse { center: fit.position, semi_major: radius, semi_minor: radius, bearing: 0.0 }
+}
+
 // Where circles only touch, the linear ellipse is endless, but they soon curve apart.
 fn half_length(observations: [Observation], fit: Fit, bend: Spread, sigmas: F64) -> F64 {
   linear_length = sigmas / fit.shallow.stiffness.sqrt()

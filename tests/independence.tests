@@ -35,9 +35,9 @@ test "ranges to landmarks that are close together can still conflict" {
   expect report.verdict is :conflicting
 }
 
-// The limit is √2 times the radius of the confidence region.
+// The limit is √2 times the radius of the 95% region, whatever ellipse is asked for.
 test "two ranges need landmarks that are a few sigmas apart, from any direction" {
-  (options, limit) = each((Options {}, 3.462), (Options { confidence: 0.99 }, 4.292))
+  (options, limit) = (Options { confidence: each(0.3935, 0.95, 0.99) }, 3.462)
   truth = heading(each(0.0, 45.0, 80.0, 200.0)) * 50.0
   first = exact(:range(origin), truth)
   too_close = exact(:range(point(0.099 * limit, 0.0)), truth)
@@ -113,7 +113,7 @@ fn least_chi_square_along(observations: [Observation], direction: Point) -> F64 
 }
 
 test "two bearings have to cross at a few sigmas" {
-  (options, limit) = each((Options {}, 3.462), (Options { confidence: 0.99 }, 4.292))
+  (options, limit) = (Options { confidence: each(0.3935, 0.95, 0.99) }, 3.462)
   first = exact(:bearing_to(point(0.0, 100.0)), origin, 1.0)
   too_narrow = exact(:bearing_to(heading(0.99 * limit) * -70.0), origin, 1.0)
   wide_enough = exact(:bearing_to(heading(1.01 * limit) * -70.0), origin, 1.0)
