@@ -6,23 +6,22 @@
 - **Should a tie between suspects be a dispute, even at the same place?** Half a meter from a landmark, two bearings of it that disagree can each put me on the landmark, with the same chi-square. One is rejected, which may be the sound one, and the thin ellipse then points the wrong way.
 - **Should repeats that disagree be a conflict?** Tapes of 5 m and 50 m to one landmark, and nothing else, are `underdetermined`, with no hint that one is wrong.
 - **What is "used" when there's no position?** An observation is rejected only when it's singled out as the cause of a conflict. All the others are listed as used, whatever the verdict.
-- **Should a mirror image be kept if it only just fails the chi-square test?** Two images that fit almost equally, but fall either side of the limit, give a `unique` verdict. That keeps rule 6 at the cost of rule 2, and loses the true one about as rarely as a false alarm.
 - **Does an observation count if it's too rough to add anything?** A tape of 0.5 m, with a compass bearing or a rough beacon from 100 m away, fits all the way round the tape's circle. That still says where I am, so it gives a position, whose ellipse is larger than the circle. The same goes for a long tape and a hopeless bearing, so look at the ellipse.
 - **Where is an angle measured?** At the unknown point, between two landmarks, as with a sextant. An angle that's turned at a landmark can be given as a bearing from it.
 
 ## Rules that must always hold
 1. If my measurements are as good as I said, one of the positions is where I am, and its ellipse holds me about as often as it promises.
-2. When mirror-image positions fit equally well, I get both.
+2. If I'm given the best position, I'm also given its mirror image whenever that's within the margin, which is `-2 ln(false_alarm_rate)` in chi-square, or 13.8 by default.
 3. With too few independent observations, I'm told so, and get no position.
 4. Each of my observations is listed exactly once, as used or rejected, and has a residual at every position.
 5. Bearings a full turn apart mean the same thing.
-6. I never get a position that its observations contradict, and none of them is rejected unless that resolves a conflict.
+6. Every position that I get passes the chi-square test, or is within the margin of a fit to the same observations that does. No observation is rejected unless that resolves a conflict.
 7. Changing `confidence` changes my ellipses and nothing else in the report.
 
 ## Other rules
-- Observations conflict when no position passes a chi-square test at `false_alarm_rate`. The test is on their total, so among hundreds of sound observations, one that's a few sigmas out is still used.
+- Observations conflict when their best fit fails a chi-square test at `false_alarm_rate`. The test is on their total, so among hundreds of sound observations, one that's a few sigmas out is still used.
 - Curves that miss each other by no more than their errors explain give a position in the gap.
-- A second position is plausible if it passes that test too, and its chi-square is within `-2 ln(false_alarm_rate)` of the best, which is 13.8 by default.
+- The margin is measured from the best fit to the same observations, even one at infinity. So a suspect that's reported in a dispute has its own mirror image, unless a better fix stands for it.
 - Mirror images are both returned even if their ellipses overlap. Those that tie come in no promised order.
 - Independence is judged by the expected errors, always at 95%. So two bearings that are good to 1° have to cross at more than about 3.5°, and two ranges that are good to 1 m need landmarks more than about 3.5 m apart.
 - Ranges count as one if their errors can't tell their landmarks apart, or if they fit all the way round a circle. Either way the landmarks have to be inside that circle.

@@ -112,10 +112,11 @@ pub fn solve(observations: [Observation], options: Options = Options {}) -> Repo
     result.rejected.is_empty() and is_dispute(fixes)
   }
 
-  // Every fix passed the chi-square test, for the number of observations that it uses.
+  // Every fix passed the chi-square test, for the number of observations that it uses, or is within
+  // the margin of a place where those observations do.
   claim if succeeds {
     every fix in result.verdict.fixes() {
-      judge.passes_test(fix.chi_square, observations.size, fix.left_out, options.false_alarm_rate)
+      judge.is_plausible(fix.chi_square, observations, fix.left_out, options.false_alarm_rate)
     }
   }
 

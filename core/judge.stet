@@ -1,8 +1,9 @@
 // Decides which fits are plausible positions, and whether an observation has to be dropped.
 
 import ./chi_square { rise_at_confidence, tail_probability }
-import ./fit { Fit }
+import ./fit { Fit, misfit }
 import ./observation { Observation }
+import ./plane { Point }
 import ./search { best_fits, best_fits_from, panel, separation, usual_panel_size }
 import ./uncertainty { Ellipse, error_ellipse, horizon, is_at_infinity, is_dependent, runs_off }
 
@@ -49,9 +50,7 @@ pub fn weigh(
 
   claim if result is :located(candidates) {
     candidates.all(
-      found => passes_test(
-        found.fit.chi_square, observations.size, found.left_out, false_alarm_rate,
-      )
+      found => is_plausible(found.fit.chi_square, observations, found.left_out, false_alarm_rate)
     )
   }
 
@@ -75,16 +74,20 @@ pub fn weigh(
 
   if measure_one_thing(observations) { return :underdetermined }
 
-  fits = best_fits(observations, margin_at(false_alarm_rate), panel_size)
-  consistent = fits.filter(fit => is_consistent(fit, observations.size, false_alarm_rate))
-  if consistent.is_empty() {
-    trials = drop_each_in_turn(observations, fits, false_alarm_rate, panel_size)
-    candidates = without_lesser_suspects(pin_down(observations, trials))
-    if candidates.is_empty() { :conflicting } else { :located(candidates) }
-  } else {
-    trials = consistent.map(fit => Trial { fit, left_out: none })
-    candidates = pin_down(observations, trials)
+  margin = margin_at(false_alarm_rate)
+  fits = best_fits(observations, margin, panel_size)
+  if fits.any(fit => is_consistent(fit, observations.size, false_alarm_rate)) {
+    candidates = pin_down(observations, fits.map(fit => Trial { fit, left_out: none }))
     if candidates.is_empty() { :underdetermined } else { :located(candidates) }
+  } else {
+    trials = drop_each_in_turn(observations, fits, false_alarm_rate, panel_size)
+    best = trials.first() else return :conflicting
+    candidates = without_lesser_suspects(
+      pin_down(observations, trials),
+      [best.left_out],
+      best.fit.chi_square + margin,
+    )
+    if candidates.is_empty() { :conflicting } else { :located(candidates) }
   }
 }
 
@@ -100,8 +103,9 @@ fn is_consistent(fit: Fit, count: Size, false_alarm_rate: F64) -> Bool {
   tail_probability(fit.chi_square, max(count - 2, 1)) >= false_alarm_rate
 }
 
-// Returns the consistent fits that leave out one observation, best first, as far as they rival the
-// best. `compromises` are the best fits to all of the observations.
+// Returns the fits that leave out a suspect, best first. An observation is a suspect if the others
+// agree without it, and their best fit rivals the best of all. `compromises` are the best fits to
+// all of the observations.
 fn drop_each_in_turn(
   observations: [Observation],
   compromises: [Fit],
@@ -114,7 +118,7 @@ fn drop_each_in_turn(
   claim result.all(trial => trial.left_out is not none)
   claim result.all(trial => trial.fit.is_scored_by(all_but(observations, trial.left_out)))
   claim result.all(
-    trial => passes_test(trial.fit.chi_square, observations.size, trial.left_out, false_alarm_rate)
+    trial => is_plausible(trial.fit.chi_square, observations, trial.left_out, false_alarm_rate)
   )
 
   // If the culprit isn't on the panel, there's no need for a new search. The answer is near where
@@ -130,9 +134,7 @@ fn drop_each_in_turn(
     invariant trials.all(trial => trial.left_out is not none)
     invariant trials.all(trial => trial.fit.is_scored_by(all_but(observations, trial.left_out)))
     invariant trials.all(
-      trial => passes_test(
-        trial.fit.chi_square, observations.size, trial.left_out, false_alarm_rate,
-      )
+      trial => is_plausible(trial.fit.chi_square, observations, trial.left_out, false_alarm_rate)
     )
 
     rest = without(observations, index)
@@ -142,15 +144,21 @@ fn drop_each_in_turn(
       best_fits_from(rest, leads, margin)
     }
 
-    for fit in fits {
-      if is_consistent(fit, rest.size, false_alarm_rate) {
-        trials.push(Trial { fit, left_out: index })
-      }
+    if fits.any(fit => is_consistent(fit, rest.size, false_alarm_rate)) {
+      trials += fits.map(fit => Trial { fit, left_out: index })
     }
   }
 
   trials.sort_by(trial => trial.fit.chi_square)
-  trials.filter(trial => trial.fit.chi_square <= trials[0].fit.chi_square + margin)
+  suspects = left_out_within(trials, margin)
+  trials.filter(trial => suspects.has(trial.left_out))
+}
+
+// Returns what's left out by each trial whose chi-square is within `excess` of the least.
+fn left_out_within(best_first: [Trial], excess: F64) -> List<Int?> {
+  best_first
+    .filter(trial => trial.fit.chi_square <= best_first[0].fit.chi_square + excess)
+    .map(trial => trial.left_out)
 }
 
 // Returns the trials that are positions. None is, if a whole line or circle fits too, or if some
@@ -180,8 +188,13 @@ fn pin_down(observations: [Observation], trials: [Trial]) -> List<Candidate> {
 }
 
 // Dropping almost anything resolves a slight conflict. A worse choice of what to drop is only worth
-// reporting if it leads somewhere else.
-fn without_lesser_suspects(best_first: [Candidate]) -> List<Candidate> {
+// reporting if it leads somewhere else, with a chi-square of at most `limit`. Prime suspects keep
+// all of their candidates.
+fn without_lesser_suspects(
+  best_first: [Candidate],
+  prime_suspects: [Int?],
+  limit: F64,
+) -> List<Candidate> {
   claim result.all(found => best_first.any(given => identical(given, found)))
 
   var kept = List<Candidate>()
@@ -190,7 +203,12 @@ fn without_lesser_suspects(best_first: [Candidate]) -> List<Candidate> {
       better.left_out != candidate.left_out and better.agrees_with(candidate)
     })
 
-    if not is_covered { kept.push(candidate) }
+    // A suspect that's reported keeps its mirror image, even past the limit.
+    is_rival =
+      candidate.fit.chi_square <= limit or kept.any(better => better.left_out == candidate.left_out)
+    if prime_suspects.has(candidate.left_out) or (is_rival and not is_covered) {
+      kept.push(candidate)
+    }
   }
 
   kept
@@ -223,6 +241,21 @@ pub spec fn passes_test(
 ) -> Bool {
   spare = if left_out is none { count - 2 } else { count - 3 }
   tail_probability(chi_square, if spare < 1 { 1 } else { spare }) >= false_alarm_rate
+}
+
+// Whether a fit passes that test, or is within the margin of a place where the same observations
+// do.
+pub spec fn is_plausible(
+  chi_square: F64,
+  observations: [Observation],
+  left_out: Int?,
+  false_alarm_rate: F64,
+) -> Bool {
+  passes_test(chi_square, observations.size, left_out, false_alarm_rate) or any place: Point {
+    least = misfit(all_but(observations, left_out), place)
+    passes_test(least, observations.size, left_out, false_alarm_rate)
+      and chi_square <= least + -2.0 * false_alarm_rate.ln()
+  }
 }
 
 pub spec fn all_but(observations: [Observation], left_out: Int?) -> [Observation] {

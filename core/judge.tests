@@ -21,11 +21,11 @@ test "a panel finds what crossing every pair does" {
 }
 
 // Returns a candidate on the x axis, whose ellipse is a circle.
-fn suspect(left_out: Int, x: F64, radius: F64) -> Candidate {
+fn suspect(left_out: Int, x: F64, radius: F64, chi_square: F64 = 0.0) -> Candidate {
   position = at(x, 0.0)
   axis = Axis { direction: at(1.0, 0.0), stiffness: 1.0, pull: 0.0 }
   Candidate {
-    fit: Fit { position, chi_square: 0.0, steep: axis, shallow: axis },
+    fit: Fit { position, chi_square, steep: axis, shallow: axis },
     ellipse: Ellipse { center: position, semi_major: radius, semi_minor: radius, bearing: 0.0 },
     left_out,
   }
@@ -33,6 +33,17 @@ fn suspect(left_out: Int, x: F64, radius: F64) -> Candidate {
 
 test "a lesser suspect is only dropped if each ellipse holds the other's position" {
   (first, second, kept) = each((6.0, 6.0, 1), (6.0, 4.0, 2), (4.0, 6.0, 2))
-  found = without_lesser_suspects([suspect(0, 0.0, first), suspect(1, 5.0, second)])
+  found = without_lesser_suspects([suspect(0, 0.0, first), suspect(1, 5.0, second)], [0], 1.0)
   expect found.size == kept and found[0].left_out == 0
+}
+
+test "a lesser suspect can't stand for a prime suspect's mirror image" {
+  candidates = [suspect(0, 0.0, 1.0), suspect(1, 9.0, 1.0, 2.0), suspect(0, 9.0, 1.0, 3.0)]
+  expect without_lesser_suspects(candidates, [0], 10.0).size == 3
+}
+
+test "a lesser suspect's image past the limit is only kept beside its best position" {
+  (x, kept) = each((0.0, 1), (5.0, 3))
+  candidates = [suspect(0, 0.0, 1.0), suspect(1, x, 1.0, 5.0), suspect(1, 9.0, 1.0, 12.0)]
+  expect without_lesser_suspects(candidates, [0], 10.0).size == kept
 }

@@ -16,6 +16,7 @@ pub fn best_fits(
   panel_size: Size = usual_panel_size,
 ) -> List<Fit> {
   claim result.all(fit => fit.is_scored_by(observations))
+  claim are_within(result, margin)
 
   members = panel(observations, panel_size)
   span = scene_span(observations)
@@ -34,6 +35,7 @@ pub fn best_fits(
 // The same, among the fits that are downhill from `starts`, and any mirror image of the best.
 pub fn best_fits_from(observations: [Observation], starts: [Point], margin: F64) -> List<Fit> {
   claim result.all(fit => fit.is_scored_by(observations))
+  claim are_within(result, margin)
 
   downhill = starts.filter_map(start => refine(observations, start))
   best = downhill.min_by(fit => fit.chi_square) else return []
@@ -43,11 +45,31 @@ pub fn best_fits_from(observations: [Observation], starts: [Point], margin: F64)
   fits = (downhill + images).sorted_by(fit => fit.chi_square)
   var distinct = List<Fit>()
   for fit in fits {
-    if fit.chi_square > fits[0].chi_square + margin { break }
+    invariant distinct.all(
+      kept => fits[0].chi_square <= kept.chi_square <= fits[0].chi_square + margin
+    )
+
+    if not (fit.chi_square <= fits[0].chi_square + margin) { break }
     if not distinct.any(better => is_same_place(observations, better, fit)) { distinct.push(fit) }
   }
 
+  prove every one in distinct {
+    every other in distinct { one.chi_square <= other.chi_square + margin }
+  } by {
+    adding_keeps_order(fits[0].chi_square, other.chi_square, margin)
+  }
+
   distinct
+}
+
+proof fn adding_keeps_order(least: F64, other: F64, margin: F64) {
+  require least <= other <= least + margin
+
+  claim least + margin <= other + margin
+}
+
+spec fn are_within(fits: [Fit], margin: F64) -> Bool {
+  fits.all(one => fits.all(other => one.chi_square <= other.chi_square + margin))
 }
 
 // Returns the crossings of the two observations that hold a position most firmly. Any mirror image

@@ -59,7 +59,7 @@ test "a position comes with its mirror image just if that's within the margin" {
   (false_alarm_rate, margin) = each((0.05, 5.991_465), (0.001, 13.815_511))
   (count, blunder) = each((3, 0.0), (4, 0.15), (4, 5.0), (6, 0.1), (10, 0.1))
   var rng = random.new(count), within = 0, beyond = 0
-  for _ in 0..100 {
+  for _ in 0..150 {
     var observations = tapes_to_a_rough_line(edit rng, count)
     observations[rng.below(count)].value += blunder
     fixes = solve(observations, Options { false_alarm_rate }).verdict.fixes()

@@ -64,8 +64,8 @@ test "a second position is returned if it's within the margin of the best" {
   expect fixes.size == wanted and are_at([fixes[0].position], [north_image])
 }
 
-test "a second position within the margin has to be consistent too" {
-  (chi_square, wanted) = each((10.82, 2), (10.84, 1))
+test "a second position within the margin needn't be consistent too" {
+  (chi_square, wanted) = each((10.82, 2), (10.84, 2), (13.81, 2), (13.82, 1))
   report = solve(mirrored_ranges(2) + [favoring(north_image, chi_square)])
   expect report.verdict.fixes().size == wanted
 }
