@@ -76,3 +76,23 @@ test "a second suspect makes a dispute if it's within the margin of the best" {
     and fixes.filter_map(fix => fix.left_out) == [41, 40]
   expect solve(rivals + [favoring(north_image, 13.83)]).rejected == [41]
 }
+
+// Returns two rough ranges that add these amounts to chi-square, and three that hold the position.
+fn two_suspects(first: F64, second: F64) -> List<Observation> {
+  [first, second].map(chi_square => range(point(3.0, 104.0), 92.0, 8.0 / chi_square.sqrt()))
+    + mirrored_ranges(2)
+    + [range(point(3.0, 9.0), 5.0, 1e-4)]
+}
+
+test "two suspects tie if they leave chi-squares within 0.01" {
+  expect solve(two_suspects(10.0, 10.0099)).verdict is :disputed(fixes)
+    and fixes.filter_map(fix => fix.left_out) == [1, 0]
+  expect solve(two_suspects(10.0, 10.0101)).rejected == [1]
+}
+
+// The limit is 13.8155. Rule 6 allows no fix past it, and rule 8 allows no rejection.
+test "a tie across the chi-square limit is a conflict" {
+  expect solve(two_suspects(13.812, 13.815)).verdict is :disputed(_)
+  expect solve(two_suspects(13.812, 13.819)).verdict is :conflicting
+  expect solve(two_suspects(13.812, 13.823)).rejected == [1]
+}
