@@ -11,6 +11,9 @@ import ./uncertainty { Ellipse, error_ellipse, horizon, is_at_infinity, is_depen
 // the radius of one, in standard deviations.
 const judging_sigmas = rise_at_confidence(0.95).sqrt()
 
+// Two suspects tie if dropping them leaves chi-squares that are this close.
+const tie_width = 0.01
+
 // Returns how much worse than the best fit another can be, in chi-square, and still be plausible.
 pub fn margin_at(false_alarm_rate: F64) -> F64 { -2.0 * false_alarm_rate.ln() }
 
@@ -84,7 +87,7 @@ pub fn weigh(
     best = trials.first() else return :conflicting
     candidates = without_lesser_suspects(
       pin_down(observations, trials),
-      [best.left_out],
+      left_out_within(trials, tie_width),
       best.fit.chi_square + margin,
     )
     if candidates.is_empty() { :conflicting } else { :located(candidates) }
@@ -128,7 +131,7 @@ fn drop_each_in_turn(
   panel_fits = best_fits(members.map(index => observations[index]), margin, panel_size)
   leads = (panel_fits + compromises).map(fit => fit.position)
 
-  var trials = List<Trial>()
+  var trials = List<Trial>(), least_failing = F64.infinity()
   for index in 0..observations.size {
     invariant trials.all(trial => can_leave_out(observations, trial.left_out))
     invariant trials.all(trial => trial.left_out is not none)
@@ -146,10 +149,19 @@ fn drop_each_in_turn(
 
     if fits.any(fit => is_consistent(fit, rest.size, false_alarm_rate)) {
       trials += fits.map(fit => Trial { fit, left_out: index })
+    } else if fits.first() is some(fit) {
+      least_failing = min(least_failing, fit.chi_square)
     }
   }
 
   trials.sort_by(trial => trial.fit.chi_square)
+  best = trials.first() else return []
+
+  // A choice that just fails the test can have no fix. But if it ties with the only one that
+  // passes, that one mustn't be rejected.
+  is_only_choice = trials.all(trial => trial.left_out == best.left_out)
+  if is_only_choice and least_failing <= best.fit.chi_square + tie_width { return [] }
+
   suspects = left_out_within(trials, margin)
   trials.filter(trial => suspects.has(trial.left_out))
 }
@@ -188,8 +200,8 @@ fn pin_down(observations: [Observation], trials: [Trial]) -> List<Candidate> {
 }
 
 // Dropping almost anything resolves a slight conflict. A worse choice of what to drop is only worth
-// reporting if it leads somewhere else, with a chi-square of at most `limit`. Prime suspects keep
-// all of their candidates.
+// reporting if it leads somewhere else, with a chi-square of at most `limit`. The prime suspects
+// are the best and any that tie with it, and they keep all of their candidates.
 fn without_lesser_suspects(
   best_first: [Candidate],
   prime_suspects: [Int?],
