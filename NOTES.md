@@ -1,14 +1,10 @@
 # Notes
 
 ## Open questions
-- **Is a tiny angle a pair of landmarks in line, or a pair that's far away?** The readings can't say. If a near position fits, it's returned, and so is any far crossing. That still breaks rule 1 for someone who really is far away and has no range. With two angles to a cluster of landmarks 10 to 10,000 times smaller than its distance, 29% of random scenes got only ellipses that missed, though one was so large as to warn of it. With bearings in the mix there may be no far crossing, and 2% got a wrong position with no warning. Answering `underdetermined` whenever any greater distance fits would end that, but transits would then give no position.
-- **Should repeats that disagree be a conflict?** Tapes of 5 m and 50 m to one landmark, and nothing else, are `underdetermined`, with no hint that one is wrong.
-- **What is "used" when there's no position?** An observation is rejected only when it's singled out as the cause of a conflict. All the others are listed as used, whatever the verdict.
-- **Does an observation count if it's too rough to add anything?** A tape of 0.5 m, with a compass bearing or a rough beacon from 100 m away, fits all the way round the tape's circle. That still says where I am, so it gives a position, whose ellipse is larger than the circle. The same goes for a long tape and a hopeless bearing, so look at the ellipse.
-- **Where is an angle measured?** At the unknown point, between two landmarks, as with a sextant. An angle that's turned at a landmark can be given as a bearing from it.
+None.
 
 ## Rules that must always hold
-1. If my measurements are as good as I said, one of the positions is where I am, and its ellipse holds me about as often as it promises.
+1. If my measurements are as good as I said, one of the positions is where I am, and its ellipse holds me about as often as it promises. That has a limit, for bearings as well as angles: with no range, from more than about five times the landmarks' spread away, ellipses hold less often than they promise, and every position may be wrong.
 2. If I'm given the best position, I'm also given its mirror image whenever that's within the margin, which is `-2 ln(false_alarm_rate)` in chi-square, or 13.8 by default.
 3. With too few independent observations, I'm told so, and get no position.
 4. Each of my observations is listed exactly once, as used or rejected, and has a residual at every position.
@@ -18,11 +14,15 @@
 8. No reading of mine is rejected when dropping another would do just as well.
 
 ## Other rules
+- An angle is measured at the unknown point, as with a sextant. One that's turned at a landmark can be given as a bearing from it.
+- Whatever isn't rejected is listed as used, even in a dispute or when there's no position.
 - Observations conflict when their best fit fails a chi-square test at `false_alarm_rate`. The test is on their total, so among hundreds of sound observations, one that's a few sigmas out is still used.
 - Curves that miss each other by no more than their errors explain give a position in the gap.
 - The margin is measured from the best fit to the same observations, even one at infinity. So a suspect that's reported in a dispute has its own mirror image, unless a better fix stands for it.
 - Mirror images are both returned even if their ellipses overlap. Those that tie come in no promised order.
 - Independence is judged by the expected errors, always at 95%. So two bearings that are good to 1° have to cross at more than about 3.5°, and two ranges that are good to 1 m need landmarks more than about 3.5 m apart.
+- Dependent observations whose errors make them look independent still get a position.
+- An observation counts, however rough it is. So a tape with a hopeless bearing or a rough, distant beacon gives a position, whose ellipse is larger than the tape's circle.
 - Ranges count as one if their errors can't tell their landmarks apart, or if they fit all the way round a circle. Either way the landmarks have to be inside that circle.
 - Repeats of one measurement are underdetermined, even if they disagree. Ranges to landmarks that are only close together can conflict.
 - If dropping any of several observations resolves a conflict, as with one blunder among three ranges, the verdict is `disputed`, nothing is rejected, and each fix names the observation that it leaves out.
@@ -30,6 +30,7 @@
 - A suspect that doesn't tie only makes a dispute if it leads somewhere else, within the margin of the least chi-square. Two fixes are at the same place if each is inside the other's 95% ellipse.
 - A tied suspect gets no fix if the other observations still just fail the test without it (rule 6). If that leaves only one suspect, the verdict is `conflicting` (rule 8).
 - If one way of resolving a conflict leaves too few independent observations, the verdict is `conflicting`, since the position could then be anywhere along a curve, or at any distance.
+- Transits keep their position, though the readings can't tell landmarks that are in line from ones that are far away. Any far crossing is returned beside the near one.
 - From far enough away all landmarks line up, so small angles always fit there. A fit that's over ten times the scene's span away, and could as well be at any greater distance, is only returned beside one whose distance is known. If there's no other, the verdict is `underdetermined`. A fit that's best at infinity, as for angles of exactly 0, is never returned.
 - Every ellipse is finite. If the region is bounded at 95% but endless at the `confidence` that's asked for, it's drawn as a circle of some 1e16 times the scene's span.
 - A position may be on a sighted landmark, if the other observations put it there.
