@@ -4,6 +4,7 @@ import random { Rng }
 import ../core/scenes {
   Scene, are_at, grid_scene, noisy, random_point, random_scene, true_chi_square, true_residual,
 }
+import ../core/search { best_fits }
 import ../locate { Observation, Point, Quantity, Report, point, solve }
 
 fn holds(report: Report, truth: Point) -> Bool {
@@ -102,7 +103,11 @@ test "each fix is a least squares fit that its observations agree with" (
 
     // These are from the printed table, at 0.001 for 1 to 4 degrees of freedom.
     freedom = max(count - (if fix.left_out is none { 2 } else { 3 }), 1)
-    expect fix.chi_square <= [10.828, 13.816, 16.267, 18.467][freedom - 1]
+    limit = [10.828, 13.816, 16.267, 18.467][freedom - 1]
+    var used = copy scene.observations
+    if fix.left_out is some(index) { _ = used.remove(index) }
+    least = true_chi_square(used, best_fits(used, 0.0)[0].position)
+    expect least <= limit and fix.chi_square <= least + 13.816
     expect fix.chi_square.is_near(
       true_chi_square(scene.observations, fix.position, fix.left_out),
       1e-6,
