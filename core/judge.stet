@@ -77,6 +77,7 @@ pub fn weigh(
 
   if measure_one_thing(observations) { return :underdetermined }
 
+  // The fits are all within the margin of the best, so once one passes, the others don't have to.
   margin = margin_at(false_alarm_rate)
   fits = best_fits(observations, margin, panel_size)
   if fits.any(fit => is_consistent(fit, observations.size, false_alarm_rate)) {

@@ -49,6 +49,7 @@ pub fn best_fits_from(observations: [Observation], starts: [Point], margin: F64)
       kept => fits[0].chi_square <= kept.chi_square <= fits[0].chi_square + margin
     )
 
+    // Written this way, a NaN stops it too, which the proof needs.
     if not (fit.chi_square <= fits[0].chi_square + margin) { break }
     if not distinct.any(better => is_same_place(observations, better, fit)) { distinct.push(fit) }
   }
