@@ -4,14 +4,19 @@
 None.
 
 ## Rules that must always hold
-1. If my measurements are as good as I said, one of the positions is where I am, and its ellipse holds me about as often as it promises. That has a limit, for bearings as well as angles: with no range, from more than about five times the landmarks' spread away, ellipses hold less often than they promise, and every position may be wrong.
-2. If I'm given the best position, I'm also given its mirror image whenever that's within the margin, which is `-2 ln(false_alarm_rate)` in chi-square, or 13.8 by default.
-3. With too few independent observations, I'm told so, and get no position.
+Each of these covers readings that were made with an instrument too.
+
+1. If my measurements and instruments are as good as I said, one of the positions is where I am, and its ellipse holds me about as often as it promises. That has a limit, for bearings as well as angles: with no range, from more than about five times the landmarks' spread away, ellipses hold less often than they promise, and every position may be wrong. A range whose offset is wholly unknown doesn't count as a range there.
+2. If I'm given the best position, I'm also given its mirror image, or any other position, whatever offset it needs, whenever that's within the margin, which is `-2 ln(false_alarm_rate)` in chi-square, or 13.8 by default.
+3. With too few independent observations, I'm told so, and get no position. That includes wholly unknown offsets that leave a whole curve fitting, as far as the errors can tell.
 4. Each of my observations is listed exactly once, as used or rejected, and has a residual at every position.
 5. Bearings a full turn apart mean the same thing.
-6. Every position that I get passes the chi-square test, or is within the margin of a fit to the same observations that does. No observation is rejected unless that resolves a conflict.
+6. Every position that I get passes the chi-square test, or is within the margin of a fit to the same observations that does. Each wholly unknown offset costs that test a degree of freedom, down to one. No observation is rejected unless that resolves a conflict, and an instrument or its offset's sigma never is.
 7. Changing `confidence` changes my ellipses and nothing else in the report.
 8. No reading of mine is rejected when dropping another would do just as well.
+9. Adding the same amount to every reading of an instrument whose offset is wholly unknown changes that offset and, but for rounding, nothing else.
+10. A lone reading on an instrument whose offset is wholly unknown is used, has a residual of 0, and changes nothing else.
+11. With no instrument, offsets play no part in my report.
 
 ## Other rules
 - An angle is measured at the unknown point, as with a sextant. One that's turned at a landmark can be given as a bearing from it.
@@ -34,3 +39,5 @@ None.
 - From far enough away all landmarks line up, so small angles always fit there. A fit that's over ten times the scene's span away, and could as well be at any greater distance, is only returned beside one whose distance is known. If there's no other, the verdict is `underdetermined`. A fit that's best at infinity, as for angles of exactly 0, is never returned.
 - Every ellipse is finite. If the region is bounded at 95% but endless at the `confidence` that's asked for, it's drawn as a circle of some 1e16 times the scene's span.
 - A position may be on a sighted landmark, if the other observations put it there.
+- An instrument is known by its id. A reading that gives an id another offset sigma than its first reading did is invalid.
+- The limits on an offset's sigma are those on the sigma of the instrument's first reading.
