@@ -15,6 +15,7 @@ import ./core/uncertainty
 
 pub type Point = plane.Point
 pub type Quantity = observation.Quantity
+pub type Instrument = observation.Instrument
 pub type Observation = observation.Observation
 pub type Flaw = observation.Flaw
 pub type Ellipse = uncertainty.Ellipse
@@ -85,12 +86,17 @@ pub fn angle(from: Point, to: Point, degrees: F64, sigma: F64) -> Observation {
   Observation { quantity: :angle(from, to), value: degrees, sigma }
 }
 
+// An instrument that's out by the same amount in every reading. `offset_sigma` is that amount's
+// standard deviation around 0, or none if it's wholly unknown. Give each instrument its own `id`,
+// and mark its readings with `made_with`.
+pub fn instrument(id: Int, offset_sigma: F64?) -> Instrument { Instrument { id, offset_sigma } }
+
 // Finds the positions that the observations allow. It fails at the first one that has a flaw.
 pub fn solve(observations: [Observation], options: Options = Options {}) -> Report
     fails InvalidObservation {
   // Only a flaw is refused, and the refusal names it.
-  claim fails == observations.any(given => given.flaw() is not none)
-  claim if fails InvalidObservation { index, flaw } { observations[index].flaw() == flaw }
+  claim fails == any index in 0..observations.size { flaw_at(observations, index) is not none }
+  claim if fails InvalidObservation { index, flaw } { flaw_at(observations, index) == flaw }
 
   // Every observation is listed exactly once, and nothing else is.
   claim if succeeds {
@@ -153,16 +159,22 @@ pub fn solve(observations: [Observation], options: Options = Options {}) -> Repo
   claim if succeeds and result.verdict is :ambiguous(fixes) | :disputed(fixes) { fixes.size >= 2 }
   claim if succeeds and observations.size < 2 { result.verdict is :underdetermined }
 
-  for index, given in observations {
-    if given.flaw() is some(flaw) { fail InvalidObservation { index, flaw } }
-  }
-
+  refuse_flaws(observations)
   verdict = verdict_on(observations, options)
   culprit = verdict.culprit()
   Report {
     verdict,
     used: indexes_except(observations.size, culprit),
     rejected: if culprit is some(index) { [index] } else { [] },
+  }
+}
+
+fn refuse_flaws(observations: [Observation]) fails InvalidObservation {
+  var first_readings = Map<Int, Observation>()
+  for index, given in observations {
+    first = if given.instrument is some(tool) { first_readings.get(tool.id) } else { none }
+    if given.flaw_after(first) is some(flaw) { fail InvalidObservation { index, flaw } }
+    if first is none and given.instrument is some(tool) { first_readings[tool.id] = given }
   }
 }
 
@@ -234,6 +246,12 @@ fn Fix.of(observations: [Observation], candidate: judge.Candidate, confidence: P
     left_out: candidate.left_out,
     chi_square: fit.chi_square,
   }
+}
+
+spec fn flaw_at(observations: [Observation], index: Int) -> Flaw? {
+  given = observations[index]
+  tool = given.instrument else return given.flaw_after(none)
+  given.flaw_after(observations[..index].first_where(other => other.instrument?.id == tool.id))
 }
 
 spec fn Verdict.restates(self, finding: judge.Finding) -> Bool {

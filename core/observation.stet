@@ -16,17 +16,30 @@ pub type Quantity =
   | bearing_from(Point)  // The bearing of the position, as seen from a landmark.
   | angle(Point, Point)  // The clockwise turn from one landmark to another, seen from the position.
 
-// `sigma` is the expected error, as one standard deviation in the same unit as `value`.
-pub data Observation { quantity: Quantity, value: F64, sigma: F64 }
+// Something whose readings are all out by one amount, which is its offset. `offset_sigma` is that
+// amount's standard deviation around 0, or none if it's wholly unknown. Readings are from the same
+// instrument just if its `id` is the same.
+pub data Instrument { id: Int, offset_sigma: F64? }
+
+// `sigma` is the expected error, as one standard deviation in the same unit as `value`. An
+// observation with no instrument is a plain one.
+pub data Observation { quantity: Quantity, value: F64, sigma: F64, instrument: Instrument? = none }
+
+// Returns the same observation as a reading of an instrument, so that it includes its offset.
+pub fn Observation.made_with(self, instrument: Instrument) -> Observation {
+  Observation { ..self, instrument }
+}
 
 pub table Flaw      | description: Str {
   out_of_range      | "has a number that isn't finite, or is beyond 1e30"
   negative_distance | "has a negative distance"
   sigma_too_small   | "has an expected error that isn't positive, or would be lost in rounding"
   same_landmark     | "is an angle between two landmarks that are in the same place"
+  mixed_kinds       | "isn't the same kind of measurement as its instrument's first reading"
+  mixed_offsets     | "gives its instrument another offset sigma than its first reading does"
 }
 
-// Returns the reason that an observation can't be used, if there is one.
+// Returns the reason that an observation can't be used, even by itself, if there is one.
 pub fn Observation.flaw(self) -> Flaw? {
   claim if result is none { @value.is_finite() and @sigma.is_finite() and @sigma > 0.0 }
   claim if result is none {
@@ -36,20 +49,59 @@ pub fn Observation.flaw(self) -> Flaw? {
     }
   }
 
-  claim if result is none and @quantity is :range(_) { @value >= 0.0 }
+  claim if result is none and @quantity is :range(_) and @instrument is none { @value >= 0.0 }
 
   (first, second) = @quantity.landmarks()
   numbers = [first.x, first.y, second.x, second.y, @value, @sigma]
   if not numbers.all(number => number.abs() <= largest_number) { return :out_of_range }
-  if @quantity is :range(_) and @value < 0.0 { return :negative_distance }
+  if @quantity is :range(_) and @instrument is none and @value < 0.0 { return :negative_distance }
 
-  full_scale = if @quantity is :range(_) { first.length() + @value } else { 360.0 }
+  full_scale = if @quantity is :range(_) { first.length() + @value.abs() } else { 360.0 }
   if is_negligible(@sigma, full_scale) { return :sigma_too_small }
   if @quantity is :angle(_, _) and is_negligible(distance(first, second), first.length()) {
     return :same_landmark
   }
 
   none
+}
+
+// The same, where `first` is any earlier reading that was its instrument's first.
+pub fn Observation.flaw_after(self, first: Observation?) -> Flaw? {
+  claim if result is none { @flaw() is none }
+  claim if result is none and @instrument?.offset_sigma is some(sigma) {
+    if first is some(earlier) {
+      earlier.instrument?.offset_sigma == sigma
+    } else {
+      sigma.is_finite() and sigma > 0.0
+    }
+  }
+
+  claim if result is none and first is some(earlier) {
+    match @quantity {
+      :range(_) => earlier.quantity is :range(_)
+      :bearing_to(_) | :bearing_from(_) => earlier.quantity is :bearing_to(_) | :bearing_from(_)
+      :angle(_, _) => earlier.quantity is :angle(_, _)
+    }
+  }
+
+  if @flaw() is some(flaw) { return flaw }
+  if first is some(earlier) {
+    if @quantity.kind() != earlier.quantity.kind() { return :mixed_kinds }
+    return if @instrument == earlier.instrument { none } else { :mixed_offsets }
+  }
+
+  // An offset's sigma has the limits that the reading's own does.
+  Observation { ..self, sigma: try @instrument?.offset_sigma }.flaw()
+}
+
+type Kind = range | bearing | angle
+
+fn Quantity.kind(self) -> Kind {
+  match self {
+    :range(_) => :range
+    :bearing_to(_) | :bearing_from(_) => :bearing
+    :angle(_, _) => :angle
+  }
 }
 
 fn is_negligible(amount: F64, beside: F64) -> Bool {
@@ -115,7 +167,7 @@ pub fn scene_span(observations: [Observation]) -> F64 {
   for observation in observations {
     (first, second) = observation.quantity.landmarks()
     reach = if observation.quantity is :range(_) {
-      observation.value + observation.sigma
+      observation.value.abs() + observation.sigma
     } else {
       0.0
     }

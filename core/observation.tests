@@ -47,3 +47,8 @@ expect observed(:angle(north, north), 10.0).flaw() == :same_landmark
 expect observed(:range(origin), 0.0).flaw() is none
 expect observed(:bearing_to(north), -725.0).flaw() is none
 expect observed(:range(at(500_000.0, 9_000_000.0)), 20.0, 0.00001).flaw() is none
+
+test "a negative range's expected error has to be more than rounding too" {
+  receiver = Instrument { id: 1, offset_sigma: none }
+  expect observed(:range(north), -1e9, 1e-5).made_with(receiver).flaw() == :sigma_too_small
+}
