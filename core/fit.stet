@@ -1,6 +1,8 @@
-// Weighted least squares: moves a position downhill to where it fits the observations best.
+// Weighted least squares: moves a position downhill to where it fits the observations best. At
+// every position, each instrument has the offset that suits it there.
 
 import ./observation { Observation, scene_span }
+import ./offset { Offset, Offsets }
 import ./plane { Point, Vector }
 
 // Most fits take under ten steps. One that's sliding off to infinity might never finish.
@@ -32,14 +34,20 @@ pub fn Fit.rise_at(self, observations: [Observation], offset: Vector) -> F64 {
   lowest - @chi_square
 }
 
-// One observation's part in the fit, in units of its expected error.
+// The part in the fit of one observation, or one offset's sigma, in units of its expected error.
 data Row { gradient: Vector, residual: F64 }
 
-// Returns the sum of the squared residuals, each in units of its expected error.
+// Returns the sum of the squared residuals, and of the offsets that have sigmas, each in units of
+// its expected error.
 pub fn chi_square_at(observations: [Observation], position: Point) -> F64 {
+  offsets = Offsets.at(observations, position)
   var total = 0.0
   for observation in observations {
-    total += (observation.residual(position) / observation.sigma).powi(2)
+    total += (offsets.residual(observation) / observation.sigma).powi(2)
+  }
+
+  for _, offset in offsets.by_id {
+    if Row.of_offset(offset) is some(row) { total += row.residual.powi(2) }
   }
 
   total
@@ -82,10 +90,22 @@ fn step_to(observations: [Observation], target: Point, goal: F64, reach: F64) ->
 }
 
 fn rows_at(observations: [Observation], position: Point) -> List<Row> {
-  observations.map(observation => Row {
-    gradient: observation.quantity.gradient_at(position) / observation.sigma,
-    residual: observation.residual(position) / observation.sigma,
+  offsets = Offsets.at(observations, position)
+  var rows = observations.map(observation => Row {
+    gradient: offsets.gradient(observation) / observation.sigma,
+    residual: offsets.residual(observation) / observation.sigma,
   })
+
+  for _, offset in offsets.by_id {
+    if Row.of_offset(offset) is some(row) { rows.push(row) }
+  }
+
+  rows
+}
+
+fn Row.of_offset(offset: Offset) -> Row? {
+  sigma = try offset.instrument.offset_sigma
+  Row { gradient: offset.gradient() / sigma, residual: offset.amount() / sigma }
 }
 
 fn Fit.at(observations: [Observation], position: Point) -> Fit? {

@@ -1,5 +1,6 @@
+import ./observation { Instrument }
 import ./plane { distance }
-import ./scenes { at, exact, observed, one_of_each_kind }
+import ./scenes { at, exact, observed, one_of_each_kind, true_value }
 
 const origin = Point { x: 0.0, y: 0.0 }
 
@@ -35,3 +36,27 @@ test "circles that just miss are fitted in the gap" {
 }
 
 expect refine([observed(:bearing_to(origin), 0.0)], origin) is none
+
+test "an offset is fitted along with the position" {
+  (truth, compass) = (at(3.0, 4.0), Instrument { id: 1, offset_sigma: none })
+  readings = [at(0.0, 30.0), at(25.0, 14.0), at(-12.0, -7.0)].map(landmark => {
+    observed(:bearing_to(landmark), true_value(:bearing_to(landmark), truth) + 40.0)
+      .made_with(compass)
+  })
+
+  fit = refined(readings, at(-2.0, 9.0))
+  expect distance(fit.position, truth) < 1e-7 and fit.chi_square < 1e-12
+}
+
+// The second tape is as good as one with a sigma of 5.
+test "an offset with a sigma adds to chi-square" {
+  observations = [
+    observed(:bearing_from(origin), 90.0),
+    observed(:range(origin), 10.0, 5.0),
+    observed(:range(origin), 20.0, 3.0).made_with(Instrument { id: 1, offset_sigma: 4.0 }),
+  ]
+
+  fit = refined(observations, at(7.0, 3.0))
+  expect distance(fit.position, at(15.0, 0.0)) < 1e-6 and fit.chi_square.is_near(2.0, 1e-9)
+  expect chi_square_at(observations, fit.position) == fit.chi_square
+}
