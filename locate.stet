@@ -9,6 +9,7 @@ pub module
 import ./core/fit { misfit }
 import ./core/judge
 import ./core/observation
+import ./core/offset { Offsets }
 import ./core/plane
 import ./core/search
 import ./core/uncertainty
@@ -51,12 +52,19 @@ pub data Fix {
   ellipse: Ellipse,
   residuals: List<Residual>,  // Every observation has one, at its own index, even if it's left out.
   left_out: Int?,  // The index of the observation that this fit does without, if there is one.
-  chi_square: F64,  // The sum of the other residuals' squared `sigmas`.
+  // The sum of the other residuals' squared `sigmas`, and of (amount / offset_sigma)² for each
+  // offset that has an `offset_sigma`.
+  chi_square: F64,
+  offsets: List<Offset> = [],  // Every instrument has one, in the order of their first readings.
 }
 
-// What was measured, less what would be measured at the fix. `amount` is a length or degrees, and
-// `sigmas` is that divided by the expected error.
+// What was measured, less any offset and what would be measured at the fix. `amount` is a length or
+// degrees, and `sigmas` is that divided by the expected error.
 pub data Residual { amount: F64, sigmas: F64 }
+
+// What an instrument adds to every reading. `amount` is a length, or degrees from -180 to 180.
+// `sigma` is its standard deviation, which allows for the doubt in the position.
+pub data Offset { instrument: Instrument, amount: F64, sigma: F64 }
 
 pub data InvalidObservation { index: Int, flaw: Flaw }
 
@@ -236,16 +244,28 @@ fn verdict_on(observations: [Observation], options: Options) -> Verdict {
 
 fn Fix.of(observations: [Observation], candidate: judge.Candidate, confidence: Probability) -> Fix {
   fit = candidate.fit
+  offsets = Offsets.at(judge.without(observations, candidate.left_out), fit.position)
   Fix {
     position: fit.position,
     ellipse: candidate.ellipse_at(observations, confidence),
     residuals: observations.map(given => {
-      amount = given.residual(fit.position)
+      amount = offsets.residual(given)
       Residual { amount, sigmas: amount / given.sigma }
     }),
     left_out: candidate.left_out,
     chi_square: fit.chi_square,
+    offsets: observation.instruments(observations).map(tool => Offset.of(tool, offsets, candidate)),
   }
+}
+
+fn Offset.of(tool: Instrument, offsets: Offsets, candidate: judge.Candidate) -> Offset {
+  if offsets.by_id.get(tool.id) is some(fitted) {
+    return Offset { instrument: tool, amount: fitted.amount(), sigma: candidate.sigma_of(fitted) }
+  }
+
+  // Its only reading was left out.
+  sigma = tool.offset_sigma else panic("the only reading of an unknown offset is never left out")
+  Offset { instrument: tool, amount: 0.0, sigma }
 }
 
 spec fn flaw_at(observations: [Observation], index: Int) -> Flaw? {

@@ -3,6 +3,7 @@
 import ./chi_square { rise_at_confidence, tail_probability }
 import ./fit { Fit, misfit }
 import ./observation { Observation }
+import ./offset { Offset }
 import ./plane { Point }
 import ./search { best_fits, best_fits_from, panel, separation, usual_panel_size }
 import ./uncertainty { Ellipse, error_ellipse, horizon, is_at_infinity, is_dependent, runs_off }
@@ -29,6 +30,17 @@ pub fn Candidate.ellipse_at(self, observations: [Observation], confidence: F64) 
   if sigmas == judging_sigmas { return @ellipse }
   used = without(observations, @left_out)
   error_ellipse(used, @fit, sigmas) else horizon(used, @fit, sigmas)
+}
+
+// Returns the standard deviation of an offset that was fitted here, allowing for the doubt in the
+// position. Where curves only touch, the ellipse limits that doubt, though the slopes don't.
+pub fn Candidate.sigma_of(self, offset: Offset) -> F64 {
+  widest = @ellipse.semi_major / judging_sigmas
+  [across, along] = [@fit.steep, @fit.shallow].map(axis => {
+    offset.gradient().dot(axis.direction) * min(1.0 / axis.stiffness.sqrt(), widest)
+  }) else panic("there are two axes")
+
+  (1.0 / offset.weight.sqrt()).hypot(across).hypot(along)
 }
 
 // A fit that hasn't yet been found to be a position.
@@ -80,7 +92,7 @@ pub fn weigh(
   // The fits are all within the margin of the best, so once one passes, the others don't have to.
   margin = margin_at(false_alarm_rate)
   fits = best_fits(observations, margin, panel_size)
-  if fits.any(fit => is_consistent(fit, observations.size, false_alarm_rate)) {
+  if fits.any(fit => is_consistent(fit, observations, false_alarm_rate)) {
     candidates = pin_down(observations, fits.map(fit => Trial { fit, left_out: none }))
     if candidates.is_empty() { :underdetermined } else { :located(candidates) }
   } else {
@@ -100,11 +112,13 @@ fn measure_one_thing(observations: [Observation]) -> Bool {
     or observations.all(other => separation(observations[0].quantity, other.quantity) == 0.0)
 }
 
-// Whether the expected errors of `count` observations can explain what's left over at a fit.
-fn is_consistent(fit: Fit, count: Size, false_alarm_rate: F64) -> Bool {
-  // A position uses up two degrees of freedom, but two curves that miss still leave a gap to
-  // explain.
-  tail_probability(fit.chi_square, max(count - 2, 1)) >= false_alarm_rate
+// Whether the expected errors of the observations can explain what's left over at a fit.
+fn is_consistent(fit: Fit, observations: [Observation], false_alarm_rate: F64) -> Bool {
+  // A position uses up two degrees of freedom, and each unknown offset another, but two curves that
+  // miss still leave a gap to explain.
+  unknown_offsets = Set.of(observations.filter_map(given => given.unknown_offset())).size
+  tail_probability(fit.chi_square, max(observations.size - 2 - unknown_offsets, 1))
+    >= false_alarm_rate
 }
 
 // Returns the fits that leave out a suspect, best first. An observation is a suspect if the others
@@ -141,6 +155,7 @@ fn drop_each_in_turn(
       trial => is_plausible(trial.fit.chi_square, observations, trial.left_out, false_alarm_rate)
     )
 
+    if is_lone(observations, index) { continue }
     rest = without(observations, index)
     fits = if members.has(index) {
       best_fits(rest, margin, panel_size)
@@ -148,7 +163,7 @@ fn drop_each_in_turn(
       best_fits_from(rest, leads, margin)
     }
 
-    if fits.any(fit => is_consistent(fit, rest.size, false_alarm_rate)) {
+    if fits.any(fit => is_consistent(fit, rest, false_alarm_rate)) {
       trials += fits.map(fit => Trial { fit, left_out: index })
     } else if fits.first() is some(fit) {
       least_failing = min(least_failing, fit.chi_square)
@@ -165,6 +180,12 @@ fn drop_each_in_turn(
 
   suspects = left_out_within(trials, margin)
   trials.filter(trial => suspects.has(trial.left_out))
+}
+
+// The only reading of an unknown offset always fits, so it's never a suspect.
+fn is_lone(observations: [Observation], index: Int) -> Bool {
+  id = observations[index].unknown_offset() else return false
+  observations.count(other => other.unknown_offset() == id) == 1
 }
 
 // Returns what's left out by each trial whose chi-square is within `excess` of the least.
@@ -233,7 +254,7 @@ fn Candidate.agrees_with(self, other: Candidate) -> Bool {
   @ellipse.contains(other.fit.position) and other.ellipse.contains(@fit.position)
 }
 
-fn without(observations: [Observation], left_out: Int?) -> List<Observation> {
+pub fn without(observations: [Observation], left_out: Int?) -> List<Observation> {
   claim identical(result, all_but(observations, left_out))
 
   var rest = copy observations

@@ -149,6 +149,22 @@ fn bearing_gradient(offset: Vector) -> Vector {
   Vector { x: offset.y, y: -offset.x } * (1.0 / offset.length_squared()).to_degrees()
 }
 
+// Returns each instrument once, in the order of their first readings.
+pub fn instruments(observations: [Observation]) -> List<Instrument> {
+  var by_id = Map<Int, Instrument>()
+  for given in observations {
+    if given.instrument is some(instrument) { by_id[instrument.id] = instrument }
+  }
+
+  by_id.values()
+}
+
+// Returns the id of the observation's instrument, if its offset is wholly unknown.
+pub fn Observation.unknown_offset(self) -> Int? {
+  instrument = try @instrument
+  if instrument.offset_sigma is none { instrument.id } else { none }
+}
+
 // Returns the mean of the landmarks.
 pub fn scene_center(observations: [Observation]) -> Point {
   var center = Point.zero()

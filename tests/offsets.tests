@@ -1,0 +1,106 @@
+// Worked cases of instruments that have offsets.
+
+import ../core/scenes { are_at }
+import ../locate {
+  Fix, Instrument, Observation, Offset, Options, Point, bearing_to, instrument, point, range, solve,
+}
+
+const origin = Point { x: 0.0, y: 0.0 }
+
+fn only_fix(observations: [Observation], options: Options = Options {}) -> Fix {
+  :unique(fix) = solve(observations, options).verdict else panic("expected one position")
+  fix
+}
+
+fn is_at(fix: Fix, x: F64, y: F64, chi_square: F64) -> Bool {
+  are_at([fix.position], [point(x, y)], 1e-3) and fix.chi_square.is_near(chi_square, 1e-3)
+}
+
+fn is_about(offset: Offset, amount: F64, sigma: F64) -> Bool {
+  offset.amount.is_near(amount, 1e-3) and offset.sigma.is_near(sigma, 1e-3)
+}
+
+// Each row is a landmark's x and y, and what was read.
+fn bearings(compass: Instrument?, rows: [(F64, F64, F64)]) -> List<Observation> {
+  rows.map(((x, y, degrees)) => Observation {
+    ..bearing_to(point(x, y), degrees, 1.0),
+    instrument: compass,
+  })
+}
+
+fn ranges(receiver: Instrument, sigma: F64, rows: [(F64, F64, F64)]) -> List<Observation> {
+  rows.map(((x, y, distance)) => range(point(x, y), distance, sigma).made_with(receiver))
+}
+
+// These were taken at the origin.
+fn four_bearings(compass: Instrument?, offset: F64 = 4.0) -> List<Observation> {
+  bearings(compass, [
+    (0.0, 100.0, offset),
+    (100.0, 100.0, 45.0 + offset),
+    (100.0, 0.0, 90.0 + offset),
+    (50.0, -50.0, 135.0 + offset),
+  ])
+}
+
+test "plain bearings that are all 4 degrees out give the wrong place" {
+  fix = only_fix(four_bearings(none))
+  expect are_at([fix.position], [point(-4.499, 9.605)], 1e-3) and fix.offsets.is_empty()
+}
+
+test "an offset with a sigma is fitted, and comes off the residuals" {
+  compass = instrument(7, 5.0)
+  fix = only_fix(four_bearings(compass), Options { confidence: each(0.3935, 0.95, 0.999) })
+  expect is_at(fix, -0.502, 1.010, 0.571) and fix.left_out is none
+  expect fix.offsets is [offset] and offset.instrument == compass and is_about(offset, 3.567, 1.647)
+  expect fix.residuals.map(residual => residual.amount.round_to(3))
+    == [0.142, -0.002, -0.143, 0.146]
+}
+
+fn four_ranges(offset_sigma: F64?, first: F64) -> List<Observation> {
+  ranges(instrument(1, offset_sigma), 0.1, [
+    (100.0, 0.0, first),
+    (0.0, 100.0, 100.0),
+    (-100.0, 0.0, 100.0),
+    (0.0, -100.0, 100.0),
+  ])
+}
+
+test "an unknown offset costs a degree of freedom" {
+  fix = only_fix(four_ranges(none, 100.6))
+  expect is_at(fix, -0.2996, 0.0, 9.027) and fix.offsets[0].amount.is_near(0.150, 1e-3)
+  expect fix.left_out is none
+
+  report = solve(four_ranges(none, 100.7))
+  expect report.verdict is :disputed(_) and report.rejected.is_empty()
+  fixes =
+    report.verdict.fixes().sorted_by(way_out => way_out.left_out else panic("it blames nothing"))
+  expect fixes.filter_map(way_out => way_out.left_out) == [0, 1, 2, 3]
+  for index, (x, y, amount) in [
+    (0.0, 0.0, 0.0),
+    (-0.35, -0.35, 0.349),
+    (-0.7025, 0.0, -0.0025),
+    (-0.35, 0.35, 0.349),
+  ] {
+    expect is_at(fixes[index], x, y, 0.0) and fixes[index].offsets[0].amount.is_near(amount, 1e-3)
+  }
+}
+
+test "an offset with a sigma costs no degree of freedom" {
+  fix = only_fix(four_ranges(10.0, 100.7))
+  expect is_at(fix, -0.3494, 0.0, 12.293) and fix.offsets[0].amount.is_near(0.175, 1e-3)
+  expect fix.left_out is none
+}
+
+test "an instrument whose only reading is left out has an offset of 0, give or take its sigma" {
+  stray = range(point(30.0, 40.0), 90.0, 0.1).made_with(instrument(2, 0.5))
+  fix = only_fix([stray] + four_ranges(10.0, 100.0))
+  expect fix.left_out == 0 and fix.residuals[0].amount.is_near(40.0, 1e-6)
+  expect fix.offsets.map(offset => offset.instrument.id) == [2, 1]
+  expect fix.offsets[0].amount == 0.0 and fix.offsets[0].sigma == 0.5
+}
+
+test "two instruments with the same sigma are still two" {
+  fix = only_fix(four_bearings(instrument(1, 50.0), 4.0) + four_bearings(instrument(2, 50.0), -4.0))
+  expect are_at([fix.position], [origin])
+  expect fix.offsets.map(offset => offset.amount.round_to(2)) == [4.0, -4.0]
+}
