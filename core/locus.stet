@@ -77,6 +77,28 @@ fn intersect(a: Locus, b: Locus) -> [Point; 2] {
   [round.anchor + (foot + along * near), round.anchor + (foot + along * far)]
 }
 
+// Returns about `count` points, on a spiral around each landmark from close beside it to far
+// outside the scene. An offset moves its readings' curves, so there's no formula for where those
+// cross.
+pub fn spirals(landmarks: [Point], count: Size) -> List<Point> {
+  var points = List<Point>()
+  for rank, landmark in landmarks {
+    gaps = landmarks.map(other => distance(landmark, other)).filter(gap => gap > 0.0).sorted()
+    farthest = gaps.last() else continue
+    (inner, outer) = (max(gaps[0], farthest / 1000.0) / 20.0, farthest * 5.0)
+    turns = count.ceil_div(landmarks.size)
+    for turn in 0..turns {
+      radius = inner * (outer / inner).pow(F64(turn) / F64(max(turns - 1, 1)))
+      points.push(landmark + heading(golden_angle * F64(1 + rank * turns + turn)) * radius)
+    }
+  }
+
+  points
+}
+
+// Steps of this many degrees spread out evenly, however many there are.
+const golden_angle = 137.507_764
+
 // Returns points on an observation's own circle, ray or arc, to start from where nothing crosses
 // it. The best fit may then be at an end of it, or between ends that would each trap a fit. `span`
 // is roughly the size of the scene.

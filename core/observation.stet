@@ -165,6 +165,18 @@ pub fn Observation.unknown_offset(self) -> Int? {
   if instrument.offset_sigma is none { instrument.id } else { none }
 }
 
+// Returns each landmark once. That takes quadratic time, so it's only for a few observations.
+pub fn landmarks_of(few: [Observation]) -> List<Point> {
+  var landmarks = List<Point>()
+  for given in few {
+    (first, second) = given.quantity.landmarks()
+    landmarks.push_unique(first)
+    landmarks.push_unique(second)
+  }
+
+  landmarks
+}
+
 // Returns the mean of the landmarks.
 pub fn scene_center(observations: [Observation]) -> Point {
   var center = Point.zero()
@@ -182,7 +194,7 @@ pub fn scene_span(observations: [Observation]) -> F64 {
   var span = max(hub.length() * 1e-6, smallest_length)
   for observation in observations {
     (first, second) = observation.quantity.landmarks()
-    reach = if observation.quantity is :range(_) {
+    reach = if observation.quantity is :range(_) and observation.unknown_offset() is none {
       observation.value.abs() + observation.sigma
     } else {
       0.0

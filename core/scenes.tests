@@ -1,7 +1,7 @@
 // Helpers that the tests share.
 
 import random { Rng }
-import ./observation { Observation, Quantity }
+import ./observation { Instrument, Observation, Quantity }
 import ./plane { Point }
 
 pub fn at(x: F64, y: F64) -> Point { Point { x, y } }
@@ -124,3 +124,51 @@ pub fn grid_scene(edit rng: Rng, count: Size) -> Scene {
 }
 
 fn grid_point(edit rng: Rng) -> Point { at(F64(rng.below(3)), F64(rng.below(3))) * 20.0 }
+
+pub type Tool = receiver | compass | sextant
+
+pub fn Tool.quantity(self, edit rng: Rng) -> Quantity {
+  landmark = random_point(edit rng)
+  match self {
+    :receiver => :range(landmark)
+    :compass => if rng.chance(0.7) { :bearing_to(landmark) } else { :bearing_from(landmark) }
+    :sextant => :angle(landmark, random_point(edit rng))
+  }
+}
+
+// Adds noisy readings of a new instrument, and returns its true offset.
+pub fn Scene.measure(edit self, edit rng: Rng, tool: Tool, offset_sigma: F64?, count: Size) -> F64 {
+  instrument = Instrument { id: @observations.size, offset_sigma }
+  offset = if offset_sigma is some(sigma) {
+    sigma * rng.normal()
+  } else {
+    360.0 * rng.float() - 180.0
+  }
+
+  for _ in 0..count {
+    quantity = tool.quantity(edit rng)
+    var reading = noisy(edit rng, quantity, @truth).made_with(instrument)
+    reading.value += offset
+    @observations.push(reading)
+  }
+
+  offset
+}
+
+// Returns a scene of any instruments and plain observations, with `spare` degrees of freedom.
+pub fn instrument_scene(edit rng: Rng, spare: Size) -> Scene {
+  var scene = random_scene(edit rng, rng.below(2))
+  var wanted = 2 + spare - scene.observations.size
+  while wanted > 0 {
+    (tool, count) = (Tool.all[rng.below(3)], 1 + rng.below(wanted))
+    _ = if rng.chance(0.6) {
+      scene.measure(edit rng, tool, none, count + 1)
+    } else {
+      scene.measure(edit rng, tool, F64(10).pow(2.0 * rng.float() - 1.0), count)
+    }
+
+    wanted -= count
+  }
+
+  scene
+}

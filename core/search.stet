@@ -1,13 +1,19 @@
 // Finds every place that fits a set of observations about as well as the best one does.
 
 import ./fit { Fit, chi_square_at, refine }
-import ./locus { crossings, footholds }
-import ./observation { Observation, Quantity, scene_span }
-import ./plane { Point, distance }
+import ./locus { crossings, footholds, spirals }
+import ./observation { Observation, Quantity, landmarks_of, scene_span }
+import ./offset { Offsets }
+import ./plane { Point, distance, heading }
 
 // A plausible position is near every observation's locus, so crossing a few varied ones leads to
 // one, and crossing every pair would take cubic time. Those few are the panel.
 pub const usual_panel_size = 8
+
+// How many points a search with instruments starts from, besides the crossings. A few observations
+// can leave narrow fits close together, but more than a panel of them seldom do.
+const spiral_size = 128
+const crowd_spiral_size = 48
 
 // Returns the distinct fits whose chi-square is within `margin` of the least, best first.
 pub fn best_fits(
@@ -18,21 +24,43 @@ pub fn best_fits(
   claim result.all(fit => fit.is_scored_by(observations))
   claim are_within(result, margin)
 
-  members = panel(observations, panel_size)
+  members = panel(observations, panel_size).map(index => observations[index])
   span = scene_span(observations)
-  var starts = List<Point>()
-  for rank, member in members {
-    for other in members[..rank] {
-      starts += crossings(observations[other], observations[member])
-    }
 
-    starts += footholds(observations[member], span)
+  // A reading with an unknown offset has no curve of its own.
+  curves = members.filter(member => member.unknown_offset() is none)
+  var starts = List<Point>()
+  for rank, member in curves {
+    for other in curves[..rank] { starts += crossings(other, member) }
+    starts += footholds(member, span)
+  }
+
+  if observations.any(given => given.instrument is not none) {
+    count = if observations.size <= panel_size { spiral_size } else { crowd_spiral_size }
+    starts += spirals(landmarks_of(members), count)
+    sighted = landmarks_of(members.filter(member => member.quantity is not :range(_)))
+    starts += sighted.map(landmark => best_approach(observations, landmark, span))
   }
 
   best_fits_from(observations, starts, margin)
 }
 
-// The same, among the fits that are downhill from `starts`, and any mirror image of the best.
+// Returns a point just beside a landmark, on the side that fits best. A sighting of it can read
+// anything there, which often makes a fit too narrow for a spiral to find.
+fn best_approach(observations: [Observation], landmark: Point, span: F64) -> Point {
+  var side = 0.0, swing = 120.0
+  while swing > 1e-3 {
+    side = [side, side - swing, side + swing].min_by(
+      degrees => chi_square_at(observations, landmark + heading(degrees) * span * 1e-5)
+    ) else panic("there are three sides")
+    swing /= 2.0
+  }
+
+  landmark + heading(side) * span * 1e-5
+}
+
+// Like `best_fits`, but among the fits that are downhill from `starts`, and any mirror image of the
+// best.
 pub fn best_fits_from(observations: [Observation], starts: [Point], margin: F64) -> List<Fit> {
   claim result.all(fit => fit.is_scored_by(observations))
   claim are_within(result, margin)
@@ -76,29 +104,71 @@ spec fn are_within(fits: [Fit], margin: F64) -> Bool {
 // Returns the crossings of the two observations that hold a position most firmly. Any mirror image
 // is near one of them, though it may be far from where rough observations cross.
 fn firmest_crossings(observations: [Observation], position: Point) -> List<Point> {
-  slopes = observations.map(given => given.quantity.gradient_at(position) / given.sigma)
+  offsets = Offsets.at(observations, position)
+  slopes = observations.map(given => offsets.gradient(given) / given.sigma)
   first = slopes.find_max_by(slope => slope.length_squared()) else panic("there's a slope")
   second =
     slopes.find_max_by(slope => slope.cross(slopes[first]).abs()) else panic("there's a slope")
-  crossings(observations[first], observations[second])
+  if observations[first].instrument is none and observations[second].instrument is none {
+    return crossings(observations[first], observations[second])
+  }
+
+  // A reading only holds a position firmly beside another that shares its offset.
+  var chosen: List<Int> = [first]
+  chosen.push_unique(second)
+  for index in [first, second] {
+    if firmest_partner(observations, index, chosen, position) is some(partner) {
+      chosen.push(partner)
+    }
+  }
+
+  few = chosen.map(index => observations[index])
+  var places = List<Fit>()
+  for start in spirals(landmarks_of(few), crowd_spiral_size) {
+    fit = refine(few, start) else continue
+    if not places.any(other => coincide(other, fit)) { places.push(fit) }
+  }
+
+  places.map(fit => fit.position)
+}
+
+// Returns the reading of the same instrument that says most when it's compared with this one,
+// besides those that are `taken`.
+fn firmest_partner(observations: [Observation], index: Int, taken: [Int], position: Point) -> Int? {
+  reading = observations[index]
+  id = try reading.instrument?.id
+  slope = reading.quantity.gradient_at(position)
+  List
+    .filled_by(observations.size, other => other)
+    .filter(other => observations[other].instrument?.id == id and not taken.has(other))
+    .max_by(other => {
+      gap = observations[other].quantity.gradient_at(position) - slope
+      gap.length() / observations[other].sigma.hypot(reading.sigma)
+    })
 }
 
 // Two fits are different places if there's a ridge between them. The ridge can be very low, so that
 // mirror images stay apart even when their ellipses overlap.
 fn is_same_place(observations: [Observation], better: Fit, worse: Fit) -> Bool {
-  gap = better.position - worse.position
-  gap_in_sigmas = gap.length() * max(better.shallow.stiffness, worse.shallow.stiffness).sqrt()
-
-  // Far from the origin, rounding stops fits a little short of the place that they're heading for.
-  rounding_in_sigmas = 4.0 * F64.epsilon() * worse.position.length() * worse.steep.stiffness.sqrt()
-  if gap_in_sigmas <= 1e-3 + min(rounding_in_sigmas, 1.0) { return true }
+  if coincide(better, worse) { return true }
 
   // However far off the better fit is, the ridge may be only a few sigmas from the worse one.
-  nearest = min(0.05, 1.0 / gap_in_sigmas)
+  gap = better.position - worse.position
+  nearest = min(0.05, 1.0 / gap_in_sigmas(better, worse))
   least_ridge = 1e-9 * (1.0 + worse.chi_square)
   [0.5, 0.25, 0.75, 0.05, nearest].all(
     share => worse.rise_at(observations, gap * share) <= least_ridge
   )
+}
+
+fn coincide(a: Fit, b: Fit) -> Bool {
+  // Far from the origin, rounding stops fits a little short of the place that they're heading for.
+  rounding_in_sigmas = 4.0 * F64.epsilon() * b.position.length() * b.steep.stiffness.sqrt()
+  gap_in_sigmas(a, b) <= 1e-3 + min(rounding_in_sigmas, 1.0)
+}
+
+fn gap_in_sigmas(a: Fit, b: Fit) -> F64 {
+  distance(b.position, a.position) * max(a.shallow.stiffness, b.shallow.stiffness).sqrt()
 }
 
 // Returns the indexes of up to `size` observations, each as unlike those before it as possible, so

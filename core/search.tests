@@ -1,4 +1,6 @@
-import ./scenes { are_at, at, exact, observed, one_of_each_kind }
+import random
+import ./observation { Instrument }
+import ./scenes { are_at, at, exact, instrument_scene, observed, one_of_each_kind }
 
 const origin = Point { x: 0.0, y: 0.0 }
 
@@ -65,4 +67,29 @@ test "rounding at a map grid's coordinates doesn't split a place in two" {
   ])
 
   expect are_at(found, [corner + at(0.0, 20.0), corner + at(20.0, 40.0)], 0.1)
+}
+
+test "with instruments, the search finds every fit that a dense grid of starts does" {
+  var rng = random.new(each(1, 2)), found_several = 0
+  grid = List.filled_by(225, index => at(F64(index % 15) - 7.1, F64(index / 15) - 7.2) * 20.0)
+  for _ in 0..30 {
+    scene = instrument_scene(edit rng, rng.below(2))
+    found = best_fits(scene.observations, 13.8).map(fit => fit.position)
+    wanted = best_fits_from(scene.observations, grid + [scene.truth], 13.7)
+      .filter(fit => fit.position.length() < 1e5)
+    expect wanted.all(fit => found.any(place => distance(place, fit.position) < 0.01))
+    if wanted.size > 1 { found_several += 1 }
+  }
+
+  expect found_several >= 5
+}
+
+test "a narrow fit on a sighted landmark is found" {
+  (sextant, landmark) = (Instrument { id: 1, offset_sigma: 20.0 }, at(63.772, -22.152))
+  found = places([
+    observed(:angle(at(-22.136, 5.618), at(74.153, -7.163)), 53.254, 0.137).made_with(sextant),
+    observed(:angle(at(-95.739, -75.542), landmark), 104.268, 0.226).made_with(sextant),
+  ])
+
+  expect are_at(found, [at(31.227, -96.499), landmark], 0.01)
 }

@@ -3,7 +3,7 @@
 import random { Rng }
 import ../core/plane { heading }
 import ../core/scenes { are_at, exact, random_point, true_chi_square }
-import ../locate { Observation, Point, point, range, solve }
+import ../locate { Observation, Point, instrument, point, range, solve }
 
 test "two tapes keep both mirror images among beacons that can't tell them apart" {
   (north, south) = (point(3.0, 4.0), point(3.0, -4.0))
@@ -51,4 +51,16 @@ test "a position is never lost to observations that agree with it" {
   }
 
   expect compared >= 40
+}
+
+test "a receiver keeps both of its positions among beacons that can't tell them apart" {
+  (far, near) = (point(-9.978, -6.919), point(-0.182, 1.244))
+  var observations =
+    List.filled_by(12, index => range(near + heading(5.0 * F64(index)) * 100.0, 100.0, 40.0))
+  if each<Int?>(none, each(0..12)) is some(culprit) { observations[culprit].value += 5000.0 }
+  for (x, y, distance) in [(0.0, 0.0, 20.0), (10.0, 0.0, 29.0), (0.0, 10.0, 27.5)] {
+    observations.push(range(point(x, y), distance, 0.02).made_with(instrument(1, none)))
+  }
+
+  expect are_at(solve(observations).verdict.fixes().map(fix => fix.position), [far, near], 0.05)
 }

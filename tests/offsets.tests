@@ -104,3 +104,57 @@ test "two instruments with the same sigma are still two" {
   expect are_at([fix.position], [origin])
   expect fix.offsets.map(offset => offset.amount.round_to(2)) == [4.0, -4.0]
 }
+
+test "a compass with an unknown offset gives the right place, whatever that offset is" {
+  (added, amount) = each((4.0, 4.0), (180.5, -179.5))
+  fix = only_fix(four_bearings(instrument(1, none), added))
+  expect is_at(fix, 0.0, 0.0, 0.0) and is_about(fix.offsets[0], amount, 1.732)
+}
+
+// These were taken at the origin.
+fn four_beacons(offset: F64) -> List<Observation> {
+  ranges(instrument(1, none), 0.1, [
+    (30.0, 40.0, 50.0 + offset),
+    (-60.0, 80.0, 100.0 + offset),
+    (-50.0, -120.0, 130.0 + offset),
+    (80.0, -60.0, 100.0 + offset),
+  ])
+}
+
+test "a receiver's offset can be large, or make its ranges negative" {
+  offset = each(1000.0, -100.0, 3e11)
+  fix = only_fix(four_beacons(offset))
+  expect is_at(fix, 0.0, 0.0, 0.0) and is_about(fix.offsets[0], offset, 0.0508)
+}
+
+test "a rejected reading has the offset taken off, but no say in it" {
+  report = solve(four_beacons(1000.0) + ranges(instrument(1, none), 0.1, [(-70.0, 0.0, 1075.0)]))
+  :unique(fix) = report.verdict else panic("expected one position")
+  expect report.rejected == [4] and fix.residuals[4].amount.is_near(5.0, 1e-6)
+  expect is_at(fix, 0.0, 0.0, 0.0) and is_about(fix.offsets[0], 1000.0, 0.0508)
+}
+
+test "beacons in a row give mirror images, with the same offset" {
+  row = ranges(instrument(1, none), 0.02, [
+    (0.0, 0.0, 20.0),
+    (5.0, 0.0, 19.0),
+    (14.0, 0.0, 22.0),
+    (21.0, 0.0, 27.0),
+  ])
+  :ambiguous(fixes) = solve(row).verdict else panic("expected two positions")
+  expect are_at(fixes.map(fix => fix.position), [point(5.0, 12.0), point(5.0, -12.0)])
+  expect fixes.all(fix => is_about(fix.offsets[0], 7.0, 0.109))
+}
+
+fn three_beacons() -> List<Observation> {
+  ranges(instrument(1, none), 0.02, [(0.0, 0.0, 20.0), (10.0, 0.0, 29.0), (0.0, 10.0, 27.5)])
+}
+
+test "a second position is returned, though it needs another offset" {
+  :ambiguous(fixes) = solve(three_beacons()).verdict else panic("expected two positions")
+  expect fixes.sorted_by(fix => fix.position.x) is [far, near]
+    and is_at(far, -9.978, -6.919, 0.0)
+    and is_about(far.offsets[0], 7.858, 0.406)
+    and is_at(near, -0.182, 1.244, 0.0)
+    and is_about(near.offsets[0], 18.742, 0.016)
+}
