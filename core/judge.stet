@@ -2,7 +2,7 @@
 
 import ./chi_square { rise_at_confidence, tail_probability }
 import ./fit { Fit, misfit }
-import ./observation { Observation }
+import ./observation { Observation, without_idle }
 import ./offset { Offset }
 import ./plane { Point }
 import ./search { best_fits, best_fits_from, panel, separation, usual_panel_size }
@@ -35,6 +35,9 @@ pub fn Candidate.ellipse_at(self, observations: [Observation], confidence: F64) 
 // Returns the standard deviation of an offset that was fitted here, allowing for the doubt in the
 // position. Where curves only touch, the ellipse limits that doubt, though the slopes don't.
 pub fn Candidate.sigma_of(self, offset: Offset) -> F64 {
+  // On its own landmark, a lone sighting could read anything.
+  if not offset.gradient().is_finite() { return 180.0 }
+
   widest = @ellipse.semi_major / judging_sigmas
   [across, along] = [@fit.steep, @fit.shallow].map(axis => {
     offset.gradient().dot(axis.direction) * min(1.0 / axis.stiffness.sqrt(), widest)
@@ -87,7 +90,9 @@ pub fn weigh(
     }
   }
 
-  if measure_one_thing(observations) { return :underdetermined }
+  if observations.size < 2 or measure_one_thing(without_idle(observations)) {
+    return :underdetermined
+  }
 
   // The fits are all within the margin of the best, so once one passes, the others don't have to.
   margin = margin_at(false_alarm_rate)
@@ -107,9 +112,19 @@ pub fn weigh(
   }
 }
 
+// That thing may be a quantity, or if every offset is unknown, the gap between two quantities.
 fn measure_one_thing(observations: [Observation]) -> Bool {
-  observations.size < 2
-    or observations.all(other => separation(observations[0].quantity, other.quantity) == 0.0)
+  first = observations.first() else return true
+  if observations.all(other => separation(first.quantity, other.quantity) == 0.0) { return true }
+  if observations.any(given => given.unknown_offset() is none) { return false }
+
+  others = observations.filter(other => not is_repeat(first, other))
+  others.all(other => is_repeat(others[0], other))
+}
+
+// An angle that's measured backward isn't a repeat, since its offset then works the other way.
+fn is_repeat(a: Observation, b: Observation) -> Bool {
+  separation(a.quantity, b.quantity) == 0.0 and a.quantity.landmarks() == b.quantity.landmarks()
 }
 
 // Whether the expected errors of the observations can explain what's left over at a fit.
@@ -212,7 +227,8 @@ fn pin_down(observations: [Observation], trials: [Trial]) -> List<Candidate> {
     Trial { fit, left_out } = trial
     used = without(observations, left_out)
     if is_at_infinity(used, fit) { continue }
-    if is_dependent(used, fit, judging_sigmas) { return [] }
+    active = without_idle(used)
+    if measure_one_thing(active) or is_dependent(active, fit, judging_sigmas) { return [] }
     if not runs_off(used, fit, judging_sigmas) { bounded_choices.push(left_out) }
     ellipse = error_ellipse(used, fit, judging_sigmas) else return []
     candidates.push(Candidate { fit, ellipse, left_out })

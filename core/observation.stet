@@ -165,6 +165,32 @@ pub fn Observation.unknown_offset(self) -> Int? {
   if instrument.offset_sigma is none { instrument.id } else { none }
 }
 
+// Returns the ids of the idle instruments. One is idle if its offset is unknown and its readings
+// all have the same landmarks, as a lone reading does. They then say nothing about the position.
+pub fn idle_instruments(observations: [Observation]) -> Set<Int> {
+  var first_landmarks = Map<Int, (Point, Point)>(), idle = Set<Int>()
+  for given in observations {
+    id = given.unknown_offset() else continue
+    if not first_landmarks.has(id) {
+      first_landmarks[id] = given.quantity.landmarks()
+      idle.add(id)
+    } else if first_landmarks[id] != given.quantity.landmarks() {
+      idle.swap_remove(id)
+    }
+  }
+
+  idle
+}
+
+pub fn Observation.is_among(self, ids: Set<Int>) -> Bool {
+  @instrument is some(instrument) and ids.has(instrument.id)
+}
+
+pub fn without_idle(observations: [Observation]) -> List<Observation> {
+  idle = idle_instruments(observations)
+  observations.filter(given => not given.is_among(idle))
+}
+
 // Returns each landmark once. That takes quadratic time, so it's only for a few observations.
 pub fn landmarks_of(few: [Observation]) -> List<Point> {
   var landmarks = List<Point>()
@@ -177,8 +203,10 @@ pub fn landmarks_of(few: [Observation]) -> List<Point> {
   landmarks
 }
 
-// Returns the mean of the landmarks.
-pub fn scene_center(observations: [Observation]) -> Point {
+// Returns the mean of the landmarks, other than an idle instrument's.
+pub fn scene_center(observations: [Observation]) -> Point { center_of(without_idle(observations)) }
+
+fn center_of(observations: [Observation]) -> Point {
   var center = Point.zero()
   for observation in observations {
     (first, second) = observation.quantity.landmarks()
@@ -190,7 +218,13 @@ pub fn scene_center(observations: [Observation]) -> Point {
 
 // Returns a length that's typical of the scene, and large enough to step by at its coordinates.
 pub fn scene_span(observations: [Observation]) -> F64 {
-  hub = scene_center(observations)
+  // Every fit asks for this, so the usual case makes no copy.
+  if observations.all(given => given.instrument is none) { return span_of(observations) }
+  span_of(without_idle(observations))
+}
+
+fn span_of(observations: [Observation]) -> F64 {
+  hub = center_of(observations)
   var span = max(hub.length() * 1e-6, smallest_length)
   for observation in observations {
     (first, second) = observation.quantity.landmarks()

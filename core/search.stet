@@ -2,7 +2,9 @@
 
 import ./fit { Fit, chi_square_at, refine }
 import ./locus { crossings, footholds, spirals }
-import ./observation { Observation, Quantity, landmarks_of, scene_span }
+import ./observation {
+  Observation, Quantity, idle_instruments, landmarks_of, scene_span, without_idle,
+}
 import ./offset { Offsets }
 import ./plane { Point, distance, heading }
 
@@ -35,8 +37,9 @@ pub fn best_fits(
     starts += footholds(member, span)
   }
 
-  if observations.any(given => given.instrument is not none) {
-    count = if observations.size <= panel_size { spiral_size } else { crowd_spiral_size }
+  active = without_idle(observations)
+  if active.any(given => given.instrument is not none) {
+    count = if active.size <= panel_size { spiral_size } else { crowd_spiral_size }
     starts += spirals(landmarks_of(members), count)
     sighted = landmarks_of(members.filter(member => member.quantity is not :range(_)))
     starts += sighted.map(landmark => best_approach(observations, landmark, span))
@@ -67,8 +70,8 @@ pub fn best_fits_from(observations: [Observation], starts: [Point], margin: F64)
 
   downhill = starts.filter_map(start => refine(observations, start))
   best = downhill.min_by(fit => fit.chi_square) else return []
-  images =
-    firmest_crossings(observations, best.position).filter_map(start => refine(observations, start))
+  images = firmest_crossings(without_idle(observations), best.position)
+    .filter_map(start => refine(observations, start))
 
   fits = (downhill + images).sorted_by(fit => fit.chi_square)
   var distinct = List<Fit>()
@@ -104,6 +107,7 @@ spec fn are_within(fits: [Fit], margin: F64) -> Bool {
 // Returns the crossings of the two observations that hold a position most firmly. Any mirror image
 // is near one of them, though it may be far from where rough observations cross.
 fn firmest_crossings(observations: [Observation], position: Point) -> List<Point> {
+  if observations.is_empty() { return [] }
   offsets = Offsets.at(observations, position)
   slopes = observations.map(given => offsets.gradient(given) / given.sigma)
   first = slopes.find_max_by(slope => slope.length_squared()) else panic("there's a slope")
@@ -172,10 +176,13 @@ fn gap_in_sigmas(a: Fit, b: Fit) -> F64 {
 }
 
 // Returns the indexes of up to `size` observations, each as unlike those before it as possible, so
-// that a thousand repeats of one measurement can't crowd out the one that crosses them.
+// that a thousand repeats of one measurement can't crowd out the one that crosses them. An idle
+// instrument's readings are never among them.
 pub fn panel(observations: [Observation], size: Size) -> List<Int> {
-  var members = List<Int>(), novelty = List.filled(observations.size, F64.infinity())
-  for _ in 0..min(size, observations.size) {
+  idle = idle_instruments(observations)
+  var novelty = observations.map(given => if given.is_among(idle) { -1.0 } else { F64.infinity() })
+  var members = List<Int>()
+  for _ in 0..min(size, novelty.count(amount => amount > 0.0)) {
     newest = novelty.find_max_by(amount => amount) else panic("there's an observation left to pick")
     members.push(newest)
     for index, observation in observations {

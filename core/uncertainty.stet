@@ -4,7 +4,7 @@
 
 import ./fit { Fit, chi_square_at }
 import ./locus { Locus }
-import ./observation { Observation, scene_center, scene_span, smallest_length }
+import ./observation { Observation, scene_center, scene_span, smallest_length, without_idle }
 import ./plane { Point, Vector, bearing, distance, heading }
 
 // `bearing` is that of the major axis, in degrees from 0 up to 180.
@@ -21,7 +21,7 @@ pub fn Ellipse.contains(self, point: Point) -> Bool {
 pub fn error_ellipse(observations: [Observation], fit: Fit, sigmas: F64) -> Ellipse? {
   claim if result is some(ellipse) { identical(ellipse.center, fit.position) }
 
-  contours = observations.map(observation => Contour.of(observation, fit))
+  contours = without_idle(observations).map(observation => Contour.of(observation, fit))
   bend = Spread.of(contours.map(contour => (contour.blurred_curvature(sigmas), contour.weight)))
   wobble = Spread.of(contours.map(contour => (contour.tilt_sigma, contour.weight)))
 

@@ -2,7 +2,8 @@
 
 import ../core/scenes { are_at }
 import ../locate {
-  Fix, Instrument, Observation, Offset, Options, Point, bearing_to, instrument, point, range, solve,
+  Fix, Instrument, Observation, Offset, Options, Point, angle, bearing_from, bearing_to, instrument,
+  point, range, solve,
 }
 
 const origin = Point { x: 0.0, y: 0.0 }
@@ -157,4 +158,57 @@ test "a second position is returned, though it needs another offset" {
     and is_about(far.offsets[0], 7.858, 0.406)
     and is_at(near, -0.182, 1.244, 0.0)
     and is_about(near.offsets[0], 18.742, 0.016)
+}
+
+test "two readings with an unknown offset are underdetermined, however they're repeated" {
+  var readings = each(three_beacons(), four_bearings(instrument(1, none))[..3])
+  _ = readings.remove(each(0..3))
+  expect solve(readings).verdict is :underdetermined
+
+  repeat = Observation { ..readings[0], value: readings[0].value + each(0.0, 30.0) }
+  expect solve(readings + [repeat]).verdict is :underdetermined
+
+  again = [repeat, readings[1]].map(reading => reading.made_with(instrument(2, none)))
+  expect solve(readings + again).verdict is :underdetermined
+}
+
+fn tape_and_compass() -> List<Observation> {
+  compass = instrument(2, none)
+  ranges(instrument(1, 0.5), 0.1, [(30.0, 40.0, 50.3), (-60.0, 80.0, 100.3)])
+    + bearings(compass, [(0.0, 100.0, 4.0), (100.0, 100.0, 49.0)])
+    + [
+      bearing_from(point(100.0, 0.0), 274.0, 1.0).made_with(compass),
+      range(point(0.0, -70.0), 70.0, 0.05),
+    ]
+}
+
+test "instruments mix with each other and with plain observations" {
+  fix = only_fix(tape_and_compass())
+  expect is_at(fix, 0.0, -0.0023, 0.351) and fix.left_out is none
+  expect fix.offsets is [tape, compass]
+    and is_about(tape, 0.292, 0.080)
+    and is_about(compass, 4.001, 0.579)
+}
+
+test "a lone reading with an unknown offset only tells that offset" {
+  lone = angle(point(0.0, 100.0), point(100.0, 0.0), 97.0, 0.1).made_with(instrument(3, none))
+  report = solve(tape_and_compass() + [lone])
+  expect report.used.size == 7 and report.verdict is :unique(_)
+  var fix = copy report.verdict.fixes()[0]
+  expect fix.offsets.pop() is some(sextant) and is_about(sextant, 7.001, 0.124)
+  expect fix.residuals.pop()?.amount == 0.0
+  expect fix == only_fix(tape_and_compass())
+}
+
+test "a lone sighting doesn't keep a position off its landmark" {
+  tapes = [point(5.0, 0.0), point(0.0, 5.0), point(-5.0, 0.0)].map(post => range(post, 5.0, 0.1))
+  alone = only_fix(tapes)
+  fix = only_fix(tapes + [bearing_to(alone.position, 10.0, 1.0).made_with(instrument(1, none))])
+  expect fix.position == alone.position and fix.offsets[0].sigma == 180.0
+}
+
+test "repeats that disagree are suspects, though their offset is unknown" {
+  repeats = ranges(instrument(2, none), 0.1, [(9.0, 9.0, 20.0), (9.0, 9.0, 25.0)])
+  expect solve(four_beacons(0.0) + repeats).verdict is :disputed(fixes)
+    and fixes.filter_map(fix => fix.left_out).sorted() == [4, 5]
 }
