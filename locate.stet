@@ -244,7 +244,8 @@ fn verdict_on(observations: [Observation], options: Options) -> Verdict {
 
 fn Fix.of(observations: [Observation], candidate: judge.Candidate, confidence: Probability) -> Fix {
   fit = candidate.fit
-  offsets = Offsets.at(judge.without(observations, candidate.left_out), fit.position)
+  used = judge.without(observations, candidate.left_out)
+  offsets = Offsets.at(used, fit.position)
   Fix {
     position: fit.position,
     ellipse: candidate.ellipse_at(observations, confidence),
@@ -254,13 +255,23 @@ fn Fix.of(observations: [Observation], candidate: judge.Candidate, confidence: P
     }),
     left_out: candidate.left_out,
     chi_square: fit.chi_square,
-    offsets: observation.instruments(observations).map(tool => Offset.of(tool, offsets, candidate)),
+    offsets: observation.instruments(observations)
+      .map(tool => Offset.of(tool, offsets, candidate, used)),
   }
 }
 
-fn Offset.of(tool: Instrument, offsets: Offsets, candidate: judge.Candidate) -> Offset {
+fn Offset.of(
+  tool: Instrument,
+  offsets: Offsets,
+  candidate: judge.Candidate,
+  used: [Observation],
+) -> Offset {
   if offsets.by_id.get(tool.id) is some(fitted) {
-    return Offset { instrument: tool, amount: fitted.amount(), sigma: candidate.sigma_of(fitted) }
+    return Offset {
+      instrument: tool,
+      amount: fitted.amount(),
+      sigma: candidate.sigma_of(fitted, used),
+    }
   }
 
   // Its only reading was left out.

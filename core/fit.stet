@@ -89,6 +89,24 @@ fn step_to(observations: [Observation], target: Point, goal: F64, reach: F64) ->
   Fit.at(observations, target + there.steep.direction * there.steep.best_step(reach))
 }
 
+// Returns the floor of the valley that `start` is in, by steps across it of at most `reach`.
+pub fn floor_near(observations: [Observation], start: Point, reach: F64) -> Fit? {
+  var here = try Fit.at(observations, start), limit = reach
+  for _ in 0..8 {
+    step = here.steep.best_step(limit)
+    if here.steep.gain(step) < 1e-3 { break }
+    if Fit.at(observations, here.position + here.steep.direction * step) is some(there)
+        and there.chi_square < here.chi_square {
+      here = there
+      limit /= 2.0
+    } else {
+      limit = step.abs() / 4.0
+    }
+  }
+
+  here
+}
+
 fn rows_at(observations: [Observation], position: Point) -> List<Row> {
   offsets = Offsets.at(observations, position)
   var rows = observations.map(observation => Row {

@@ -6,7 +6,9 @@ import ./observation { Observation, without_idle }
 import ./offset { Offset }
 import ./plane { Point }
 import ./search { best_fits, best_fits_from, panel, separation, usual_panel_size }
-import ./uncertainty { Ellipse, error_ellipse, horizon, is_at_infinity, is_dependent, runs_off }
+import ./uncertainty {
+  Ellipse, error_ellipse, horizon, is_at_infinity, is_dependent, offset_sigma, runs_off,
+}
 
 // Fits are judged by their 95% regions, whatever size of ellipse the caller wants drawn. This is
 // the radius of one, in standard deviations.
@@ -32,18 +34,9 @@ pub fn Candidate.ellipse_at(self, observations: [Observation], confidence: F64) 
   error_ellipse(used, @fit, sigmas) else horizon(used, @fit, sigmas)
 }
 
-// Returns the standard deviation of an offset that was fitted here, allowing for the doubt in the
-// position. Where curves only touch, the ellipse limits that doubt, though the slopes don't.
-pub fn Candidate.sigma_of(self, offset: Offset) -> F64 {
-  // On its own landmark, a lone sighting could read anything.
-  if not offset.gradient().is_finite() { return 180.0 }
-
-  widest = @ellipse.semi_major / judging_sigmas
-  [across, along] = [@fit.steep, @fit.shallow].map(axis => {
-    offset.gradient().dot(axis.direction) * min(1.0 / axis.stiffness.sqrt(), widest)
-  }) else panic("there are two axes")
-
-  (1.0 / offset.weight.sqrt()).hypot(across).hypot(along)
+// Returns the standard deviation of an offset that was fitted here, to the observations in `used`.
+pub fn Candidate.sigma_of(self, offset: Offset, used: [Observation]) -> F64 {
+  offset_sigma(used, @fit, offset, @ellipse, judging_sigmas)
 }
 
 // A fit that hasn't yet been found to be a position.

@@ -5,7 +5,9 @@
 import ./fit { Fit, chi_square_at }
 import ./locus { Locus }
 import ./observation { Observation, scene_center, scene_span, smallest_length, without_idle }
-import ./plane { Point, Vector, bearing, distance, heading }
+import ./offset { Offset, Offsets }
+import ./plane { Point, Vector, bearing, distance, heading, shortest_turn }
+import ./valley { Arm, arms }
 
 // `bearing` is that of the major axis, in degrees from 0 up to 180.
 pub data Ellipse { center: Point, semi_major: F64, semi_minor: F64, bearing: F64 }
@@ -21,7 +23,12 @@ pub fn Ellipse.contains(self, point: Point) -> Bool {
 pub fn error_ellipse(observations: [Observation], fit: Fit, sigmas: F64) -> Ellipse? {
   claim if result is some(ellipse) { identical(ellipse.center, fit.position) }
 
-  contours = without_idle(observations).map(observation => Contour.of(observation, fit))
+  active = without_idle(observations)
+  if active.any(given => given.instrument is not none) {
+    return traced_ellipse(observations, fit, sigmas)
+  }
+
+  contours = active.map(observation => Contour.of(observation, fit))
   bend = Spread.of(contours.map(contour => (contour.blurred_curvature(sigmas), contour.weight)))
   wobble = Spread.of(contours.map(contour => (contour.tilt_sigma, contour.weight)))
 
@@ -33,10 +40,46 @@ pub fn error_ellipse(observations: [Observation], fit: Fit, sigmas: F64) -> Elli
   linear_width = sigmas / fit.steep.stiffness.sqrt()
   bow = bend.mean * semi_major.powi(2) / 2.0
   fan = wobble.mean * semi_major
+  Ellipse.along(fit, semi_major, linear_width.hypot(bow).hypot(fan))
+}
+
+// Makes the same corrections where there are offsets, by measuring the region.
+fn traced_ellipse(observations: [Observation], fit: Fit, sigmas: F64) -> Ellipse? {
+  claim if result is some(ellipse) { identical(ellipse.center, fit.position) }
+
+  // A tiny region would be lost in rounding, so a larger one is measured and scaled down.
+  radius = max(sigmas, 0.5)
+  valley = arms(observations, fit, radius)
+  linear_width = radius / fit.steep.stiffness.sqrt()
+  semi_major = max(traced_length(valley, radius / fit.shallow.stiffness.sqrt()), linear_width)
+  if not semi_major.is_finite() { return none }
+
+  var bow = 0.0, fan = 0.0
+  for place in valley.flat_map(arm => arm.floor[1..]) {
+    // Beyond the ellipse's end, only the share that has built up by then counts.
+    offset = place.position - fit.position
+    share = min(semi_major / offset.length(), 1.0)
+    bow = max(bow, offset.dot(fit.steep.direction).abs() * share.powi(2))
+    fan = max(fan, (1.0 / place.steep.stiffness.sqrt() - linear_width / radius) * share)
+  }
+
+  scale = sigmas / radius
+  Ellipse.along(fit, semi_major * scale, linear_width.hypot(bow).hypot(fan) * scale)
+}
+
+// The linear length stands unless the valley is plainly shorter, as where curves only touch, or
+// plainly longer, as on the far side of a distant position.
+fn traced_length(valley: [Arm], linear_length: F64) -> F64 {
+  length = max(valley[0].length, valley[1].length)
+  reach = max(valley[0].reach, valley[1].reach)
+  max(min(linear_length, 1.2 * length), reach / 1.5)
+}
+
+fn Ellipse.along(fit: Fit, semi_major: F64, half_width: F64) -> Ellipse {
   Ellipse {
     center: fit.position,
     semi_major,
-    semi_minor: min(linear_width.hypot(bow).hypot(fan), semi_major),
+    semi_minor: min(half_width, semi_major),
     bearing: bearing(Point.zero(), fit.shallow.direction).floor_mod(180.0),
   }
 }
@@ -65,6 +108,43 @@ fn half_length(observations: [Observation], fit: Fit, bend: Spread, sigmas: F64)
   }
 
   linear_length
+}
+
+// Returns the standard deviation of one of a fit's offsets, allowing for the doubt in the position.
+// `ellipse` is the fit's own.
+pub fn offset_sigma(
+  observations: [Observation],
+  fit: Fit,
+  offset: Offset,
+  ellipse: Ellipse,
+  sigmas: F64,
+) -> F64 {
+  // On its own landmark, a lone sighting could read anything.
+  slope = offset.gradient()
+  if not slope.is_finite() { return 180.0 }
+
+  across = slope.dot(fit.steep.direction) / fit.steep.stiffness.sqrt()
+  along = if ellipse.semi_major < sigmas / fit.shallow.stiffness.sqrt() {
+    // The ellipse was cut short, as where curves only touch, so the slope can't be trusted.
+    drift_along_valley(observations, fit, offset, sigmas) / sigmas
+  } else {
+    slope.dot(fit.shallow.direction) / fit.shallow.stiffness.sqrt()
+  }
+
+  sigma = (1.0 / offset.weight.sqrt()).hypot(across).hypot(along)
+  min(sigma, offset.instrument.offset_sigma else sigma)
+}
+
+// Returns the most that an offset changes within a fit's confidence region.
+fn drift_along_valley(observations: [Observation], fit: Fit, offset: Offset, sigmas: F64) -> F64 {
+  var widest = 0.0
+  for place in arms(observations, fit, sigmas).flat_map(arm => arm.floor) {
+    there = Offsets.at(observations, place.position).by_id[offset.instrument.id]
+    change = there.amount() - offset.amount()
+    widest = max(widest, (if offset.is_turn { shortest_turn(change) } else { change }).abs())
+  }
+
+  widest
 }
 
 // Whether all the observations describe one line or circle, as far as their errors can tell. That

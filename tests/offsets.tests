@@ -21,6 +21,12 @@ fn is_about(offset: Offset, amount: F64, sigma: F64) -> Bool {
   offset.amount.is_near(amount, 1e-3) and offset.sigma.is_near(sigma, 1e-3)
 }
 
+// The minor axis may be widened a little, where the region curves.
+fn has_axes(fix: Fix, semi_major: F64, semi_minor: F64, widening: F64) -> Bool {
+  (fix.ellipse.semi_major / semi_major).is_near(1.0, 3e-3)
+    and 0.997 <= fix.ellipse.semi_minor / semi_minor <= 1.003 + widening
+}
+
 // Each row is a landmark's x and y, and what was read.
 fn bearings(compass: Instrument?, rows: [(F64, F64, F64)]) -> List<Observation> {
   rows.map(((x, y, degrees)) => Observation {
@@ -110,6 +116,7 @@ test "a compass with an unknown offset gives the right place, whatever that offs
   (added, amount) = each((4.0, 4.0), (180.5, -179.5))
   fix = only_fix(four_bearings(instrument(1, none), added))
   expect is_at(fix, 0.0, 0.0, 0.0) and is_about(fix.offsets[0], amount, 1.732)
+  expect has_axes(fix, 11.54, 2.58, 0.03) and fix.ellipse.bearing.is_near(152.6, 0.05)
 }
 
 // These were taken at the origin.
@@ -126,6 +133,7 @@ test "a receiver's offset can be large, or make its ranges negative" {
   offset = each(1000.0, -100.0, 3e11)
   fix = only_fix(four_beacons(offset))
   expect is_at(fix, 0.0, 0.0, 0.0) and is_about(fix.offsets[0], offset, 0.0508)
+  expect has_axes(fix, 0.203, 0.155, 0.0)
 }
 
 test "a rejected reading has the offset taken off, but no say in it" {
@@ -133,6 +141,7 @@ test "a rejected reading has the offset taken off, but no say in it" {
   :unique(fix) = report.verdict else panic("expected one position")
   expect report.rejected == [4] and fix.residuals[4].amount.is_near(5.0, 1e-6)
   expect is_at(fix, 0.0, 0.0, 0.0) and is_about(fix.offsets[0], 1000.0, 0.0508)
+  expect has_axes(fix, 0.203, 0.155, 0.0)
 }
 
 test "beacons in a row give mirror images, with the same offset" {
@@ -211,4 +220,23 @@ test "repeats that disagree are suspects, though their offset is unknown" {
   repeats = ranges(instrument(2, none), 0.1, [(9.0, 9.0, 20.0), (9.0, 9.0, 25.0)])
   expect solve(four_beacons(0.0) + repeats).verdict is :disputed(fixes)
     and fixes.filter_map(fix => fix.left_out).sorted() == [4, 5]
+}
+
+// These were taken on the circle through their landmarks.
+fn danger_circle(compass: Instrument) -> List<Observation> {
+  bearings(compass, [(-100.0, 0.0, 319.0), (0.0, 100.0, 4.0), (100.0, 0.0, 49.0)])
+}
+
+test "an offset's sigma picks a position from the circle through the landmarks" {
+  fix = only_fix(danger_circle(instrument(1, 2.0)))
+  expect is_at(fix, -13.917, -99.027, 0.0) and is_about(fix.offsets[0], 0.0, 2.0)
+  expect has_axes(fix, 17.80, 5.97, 0.05)
+}
+
+// Their differences only touch, at a point on the x axis, so the linear ellipse is endless.
+test "an ellipse and an offset's sigma stay near their true size where curves only touch" {
+  touching = ranges(instrument(1, none), 0.1, [(-40.0, 0.0, 47.0), (60.0, 0.0, 67.0)])
+    + [range(point(-10.0, 0.0), 9.95, 0.1)]
+  fix = only_fix(touching)
+  expect 2.0 < fix.ellipse.semi_major < 4.0 and 0.07 < fix.offsets[0].sigma < 0.1
 }
