@@ -220,8 +220,8 @@ fn pin_down(observations: [Observation], trials: [Trial]) -> List<Candidate> {
     Trial { fit, left_out } = trial
     used = without(observations, left_out)
     if is_at_infinity(used, fit) { continue }
-    active = without_idle(used)
-    if measure_one_thing(active) or is_dependent(active, fit, judging_sigmas) { return [] }
+    if measure_one_thing(without_idle(used)) { return [] }
+    if is_dependent(used, fit, judging_sigmas) { return [] }
     if not runs_off(used, fit, judging_sigmas) { bounded_choices.push(left_out) }
     ellipse = error_ellipse(used, fit, judging_sigmas) else return []
     candidates.push(Candidate { fit, ellipse, left_out })

@@ -7,7 +7,7 @@ import ./locus { Locus }
 import ./observation { Observation, scene_center, scene_span, smallest_length, without_idle }
 import ./offset { Offset, Offsets }
 import ./plane { Point, Vector, bearing, distance, heading, shortest_turn }
-import ./valley { Arm, arms }
+import ./valley { Arm, arms, is_whole_curve }
 
 // `bearing` is that of the major axis, in degrees from 0 up to 180.
 pub data Ellipse { center: Point, semi_major: F64, semi_minor: F64, bearing: F64 }
@@ -147,10 +147,36 @@ fn drift_along_valley(observations: [Observation], fit: Fit, offset: Offset, sig
   widest
 }
 
+// Whether a whole curve fits, as far as the errors can tell.
+pub fn is_dependent(observations: [Observation], fit: Fit, sigmas: F64) -> Bool {
+  known = observations.filter(given => given.unknown_offset() is none)
+  if not are_alike(known, fit, sigmas) { return false }
+  known.size == without_idle(observations).size or is_whole_curve(observations, fit, sigmas)
+}
+
+// Whether observations with no unknown offset describe one line or circle. Two readings of one
+// instrument are told apart by their own errors, but two instruments by their offsets' too.
+fn are_alike(known: [Observation], fit: Fit, sigmas: F64) -> Bool {
+  offsets = Offsets.at(known, fit.position)
+  loosened = known.map(given => {
+    instrument = given.instrument else return given
+
+    // This makes the mean of an instrument's readings as doubtful as its offset does.
+    offset_sigma = instrument.offset_sigma else panic("its offset isn't unknown")
+    looseness = offset_sigma * offsets.by_id[instrument.id].weight.sqrt()
+    Observation { ..given, sigma: given.sigma * looseness, instrument: none }
+  })
+
+  describe_one_curve(loosened, fit, sigmas)
+    and known
+      .group_by(given => given.instrument?.id)
+      .all((id, readings) => id is none or describe_one_curve(readings, fit, sigmas))
+}
+
 // Whether all the observations describe one line or circle, as far as their errors can tell. That
 // covers repeated measurements, ranges to a tight cluster of landmarks, sightings along one line,
 // and a resection's "danger circle".
-pub fn is_dependent(observations: [Observation], fit: Fit, sigmas: F64) -> Bool {
+fn describe_one_curve(observations: [Observation], fit: Fit, sigmas: F64) -> Bool {
   ranges = observations.filter(observation => observation.quantity is :range(_))
   sightings = observations.filter(observation => observation.quantity is not :range(_))
   var contours = sightings.map(sighting => Contour.of(sighting, fit))

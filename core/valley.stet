@@ -2,8 +2,8 @@
 // reading has no line or circle of its own to show that region's shape.
 
 import ./fit { Fit, floor_near }
-import ./observation { Observation, scene_center, scene_span }
-import ./plane { distance }
+import ./observation { Observation, scene_center, scene_span, without_idle }
+import ./plane { Point, distance }
 
 // Most arms take under twenty steps. One that goes round in a loop would never finish.
 const most_steps = 200
@@ -22,15 +22,58 @@ pub fn arms(observations: [Observation], fit: Fit, sigmas: F64) -> List<Arm> {
   [1.0, -1.0].map(side => Arm.of(observations, fit, side, sigmas))
 }
 
+// Whether a fit's region holds the whole of the curve that it's on. Where an offset is unknown,
+// such a curve only ends at a landmark or at infinity.
+pub fn is_whole_curve(observations: [Observation], fit: Fit, sigmas: F64) -> Bool {
+  valley = arms(observations, fit, sigmas)
+  length = min(valley[0].length + valley[1].length, scene_span(observations))
+  active = without_idle(observations)
+  landmarks = every_landmark(active)
+
+  // The errors in ranges blur their end of a curve, but not so much that a blot could pass for one.
+  roughest =
+    active.filter(given => given.quantity is :range(_)).map(range => range.sigma).max() else 0.0
+  tolerance = max(length / 20.0, min(sigmas * roughest, length / 3.0))
+
+  ends = valley
+    .filter(arm => not arm.is_endless)
+    .map(arm => landmark_near(landmarks, arm.floor[arm.floor.size - 1], tolerance))
+  if ends.has(none) { return false }
+
+  // A curve may double back round a second landmark, but a blot on one landmark isn't a curve.
+  ends.size < 2
+    or valley
+      .flat_map(arm => arm.floor)
+      .any(place => landmark_near(landmarks, place, tolerance) is some(other) and other != ends[0])
+}
+
+fn landmark_near(landmarks: [Point], place: Fit, tolerance: F64) -> Point? {
+  landmarks
+    .filter(landmark => distance(landmark, place.position) <= tolerance)
+    .min_by(landmark => distance(landmark, place.position))
+}
+
+fn every_landmark(observations: [Observation]) -> List<Point> {
+  observations.flat_map(given => [given.quantity.landmarks().0, given.quantity.landmarks().1])
+}
+
 fn Arm.of(observations: [Observation], fit: Fit, side: F64, sigmas: F64) -> Arm {
   span = scene_span(observations)
   out_of_sight = 1000.0 * max(span, distance(fit.position, scene_center(observations)))
   width = sigmas / fit.steep.stiffness.sqrt()
+  sighted =
+    every_landmark(without_idle(observations).filter(given => given.quantity is not :range(_)))
 
   var arm = Arm { floor: [fit] }, is_past_ridge = false
   var here = fit, ahead = fit.shallow.direction * side
   var stride = min(sigmas / fit.shallow.stiffness.sqrt(), span) / 4.0
   for _ in 0..most_steps {
+    // A valley ends at a sighted landmark, which a long stride could leap.
+    for landmark in sighted {
+      offset = landmark - here.position
+      if offset.dot(ahead) > 0.0 { stride = min(stride, 0.75 * offset.length()) }
+    }
+
     if stride < min(max(arm.length, width), span) / 500.0 { break }
 
     if floor_near(observations, here.position + ahead * stride, stride / 2.0) is some(there)

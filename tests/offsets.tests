@@ -240,3 +240,9 @@ test "an ellipse and an offset's sigma stay near their true size where curves on
   fix = only_fix(touching)
   expect 2.0 < fix.ellipse.semi_major < 4.0 and 0.07 < fix.offsets[0].sigma < 0.1
 }
+
+test "an unknown offset leaves the circle through the landmarks underdetermined" {
+  var readings = danger_circle(instrument(1, none))
+  if each<Int?>(none, 0, 1, 2) is some(index) { _ = readings.remove(index) }
+  expect solve(readings).verdict is :underdetermined
+}

@@ -1,0 +1,91 @@
+// Tries the line between too few independent readings and just enough, where there are offsets.
+
+import random { Rng }
+import ../core/plane { heading }
+import ../core/scenes { are_at, exact, random_point }
+import ../locate { Observation, Point, Quantity, instrument, point, range, solve }
+
+const origin = Point { x: 0.0, y: 0.0 }
+
+fn is_found_at(observations: [Observation], truth: Point) -> Bool {
+  solve(observations).verdict.fixes().any(fix => are_at([fix.position], [truth], 1e-3))
+}
+
+// Returns exact readings of one instrument, whose offset is unknown.
+fn readings(quantities: [Quantity], truth: Point, sigma: F64) -> List<Observation> {
+  quantities.map(quantity => exact(quantity, truth, sigma).made_with(instrument(1, none)))
+}
+
+// In each of these, an unknown offset leaves a whole curve through (0, -100).
+type Trap =
+  | compass_on_a_circle
+  | sextant_on_a_circle
+  | compass_in_line
+  | beacons_in_line
+  | beacons_in_two_clusters
+
+fn Trap.quantity(self, edit rng: Rng, index: Int) -> Quantity {
+  (ring, other) = (heading(360.0 * rng.float()) * 100.0, heading(360.0 * rng.float()) * 100.0)
+  line = point(0.0, -100.0) + heading(25.0) * (20.0 + 100.0 * rng.float())
+  match self {
+    :compass_on_a_circle => :bearing_to(ring)
+    :sextant_on_a_circle => :angle(ring, other)
+    :compass_in_line => :bearing_to(line)
+    :beacons_in_line => :range(line)
+    :beacons_in_two_clusters =>
+      :range(point(50.0 * F64(index % 2), 0.0) + random_point(edit rng) * 1e-5)
+  }
+}
+
+test "a whole curve is underdetermined, unless errors happen to hide it" {
+  (trap, (noise, least)) = (each(Trap.all), each((0.0, 30), (0.2, 27)))
+  var rng = random.new(1), caught = 0
+  for round in 0..30 {
+    quantities = List.filled_by(3 + round % 3, index => trap.quantity(edit rng, index))
+    var observations = readings(quantities, point(0.0, -100.0), 0.2)
+    for edit reading in observations { reading.value += 33.0 + noise * rng.normal() }
+    if solve(observations).verdict is :underdetermined { caught += 1 }
+  }
+
+  expect caught >= least
+}
+
+// At either end of the arc, one angle reads 45. The limit is 3.462 from that, at -112.9 and -88.6.
+test "a compass gives a position once it's far enough off the circle for its errors to tell" {
+  quantities = [270.0, 0.0, 90.0].map(degrees => Quantity.bearing_to(heading(degrees) * 100.0))
+  (too_close, far_enough) =
+    (point(0.0, -100.0 + each(-12.0, 10.5)), point(0.0, -100.0 + each(-14.0, 12.5)))
+  expect solve(readings(quantities, too_close, 1.0)).verdict is :underdetermined
+  expect is_found_at(readings(quantities, far_enough, 1.0), far_enough)
+}
+
+test "an observation that crosses the curve picks a position from it" {
+  var rng = random.new(1)
+  (trap, truth) = (each(Trap.all), point(0.0, -100.0))
+  curve = readings(List.filled_by(3, index => trap.quantity(edit rng, index)), truth, 0.2)
+  expect is_found_at(curve + [exact(:range(point(60.0, -30.0)), truth)], truth)
+}
+
+test "a position can be on a landmark, and a short tape isn't a curve" {
+  posts = [origin, point(50.0, 10.0), point(-20.0, 60.0), point(-30.0, -40.0)]
+  expect is_found_at(
+    readings(posts.map(post => Quantity.range(post)), origin, each(0.01, 1.0)),
+    origin,
+  )
+
+  truth = point(each(0.0, 0.05, 0.5), 0.0)
+  rough = readings(posts[1..3].map(post => Quantity.bearing_to(post)), truth, 3.0)
+  expect is_found_at(rough + [exact(:range(origin), truth)], truth)
+}
+
+// They have to cross at 3.462 times their sigma, which is 1 with a shared offset and 5 without.
+test "an offset's sigma only blurs the crossing of two different instruments' bearings" {
+  (second_id, limit) = each((1, 3.462), (2, 17.31))
+  for share in [0.99, 1.01] {
+    first =
+      exact(:bearing_to(point(0.0, 100.0)), origin, 1.0).made_with(instrument(1, F64(24).sqrt()))
+    second = exact(:bearing_to(heading(share * limit) * -70.0), origin, 1.0)
+      .made_with(instrument(second_id, F64(24).sqrt()))
+    expect is_found_at([first, second], origin) == (share > 1.0)
+  }
+}
