@@ -191,6 +191,11 @@ pub fn without_idle(observations: [Observation]) -> List<Observation> {
   observations.filter(given => not given.is_among(idle))
 }
 
+pub fn has_active_instrument(observations: [Observation]) -> Bool {
+  idle = idle_instruments(observations)
+  observations.any(given => given.instrument is not none and not given.is_among(idle))
+}
+
 // Returns each landmark once. That takes quadratic time, so it's only for a few observations.
 pub fn landmarks_of(few: [Observation]) -> List<Point> {
   var landmarks = List<Point>()

@@ -3,7 +3,8 @@
 import ./fit { Fit, chi_square_at, refine }
 import ./locus { crossings, footholds, spirals }
 import ./observation {
-  Observation, Quantity, idle_instruments, landmarks_of, scene_span, without_idle,
+  Observation, Quantity, has_active_instrument, idle_instruments, landmarks_of, scene_span,
+  without_idle,
 }
 import ./offset { Offsets }
 import ./plane { Point, distance, heading }
@@ -37,9 +38,13 @@ pub fn best_fits(
     starts += footholds(member, span)
   }
 
-  active = without_idle(observations)
-  if active.any(given => given.instrument is not none) {
-    count = if active.size <= panel_size { spiral_size } else { crowd_spiral_size }
+  if has_active_instrument(observations) {
+    count = if without_idle(observations).size <= panel_size {
+      spiral_size
+    } else {
+      crowd_spiral_size
+    }
+
     starts += spirals(landmarks_of(members), count)
     sighted = landmarks_of(members.filter(member => member.quantity is not :range(_)))
     starts += sighted.map(landmark => best_approach(observations, landmark, span))
@@ -127,10 +132,10 @@ fn firmest_crossings(observations: [Observation], position: Point) -> List<Point
   }
 
   few = chosen.map(index => observations[index])
+  fits = spirals(landmarks_of(few), crowd_spiral_size).filter_map(start => refine(few, start))
   var places = List<Fit>()
-  for start in spirals(landmarks_of(few), crowd_spiral_size) {
-    fit = refine(few, start) else continue
-    if not places.any(other => coincide(other, fit)) { places.push(fit) }
+  for fit in fits.sorted_by(fit => fit.chi_square) {
+    if not places.any(better => is_same_place(few, better, fit)) { places.push(fit) }
   }
 
   places.map(fit => fit.position)
@@ -154,25 +159,26 @@ fn firmest_partner(observations: [Observation], index: Int, taken: [Int], positi
 // Two fits are different places if there's a ridge between them. The ridge can be very low, so that
 // mirror images stay apart even when their ellipses overlap.
 fn is_same_place(observations: [Observation], better: Fit, worse: Fit) -> Bool {
-  if coincide(better, worse) { return true }
+  gap = better.position - worse.position
+  gap_in_sigmas = gap.length() * max(better.shallow.stiffness, worse.shallow.stiffness).sqrt()
+
+  // Far from the origin, rounding stops fits a little short of the place that they're heading for.
+  rounding_in_sigmas = 4.0 * F64.epsilon() * worse.position.length() * worse.steep.stiffness.sqrt()
+  if gap_in_sigmas <= 1e-3 + min(rounding_in_sigmas, 1.0) {
+    // Where curves only touch, a fit is flat, so any gap is no sigmas at all. Offsets can make
+    // curves touch in several places.
+    is_wide = gap.length() * max(better.steep.stiffness, worse.steep.stiffness).sqrt() > 1.0
+    return not (is_wide
+      and has_active_instrument(observations)
+      and worse.rise_at(observations, gap * 0.5) > 1e-3)
+  }
 
   // However far off the better fit is, the ridge may be only a few sigmas from the worse one.
-  gap = better.position - worse.position
-  nearest = min(0.05, 1.0 / gap_in_sigmas(better, worse))
+  nearest = min(0.05, 1.0 / gap_in_sigmas)
   least_ridge = 1e-9 * (1.0 + worse.chi_square)
   [0.5, 0.25, 0.75, 0.05, nearest].all(
     share => worse.rise_at(observations, gap * share) <= least_ridge
   )
-}
-
-fn coincide(a: Fit, b: Fit) -> Bool {
-  // Far from the origin, rounding stops fits a little short of the place that they're heading for.
-  rounding_in_sigmas = 4.0 * F64.epsilon() * b.position.length() * b.steep.stiffness.sqrt()
-  gap_in_sigmas(a, b) <= 1e-3 + min(rounding_in_sigmas, 1.0)
-}
-
-fn gap_in_sigmas(a: Fit, b: Fit) -> F64 {
-  distance(b.position, a.position) * max(a.shallow.stiffness, b.shallow.stiffness).sqrt()
 }
 
 // Returns the indexes of up to `size` observations, each as unlike those before it as possible, so

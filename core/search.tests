@@ -93,3 +93,17 @@ test "a narrow fit on a sighted landmark is found" {
 
   expect are_at(found, [at(31.227, -96.499), landmark], 0.01)
 }
+
+// The receiver's readings differ by more than its baseline, so they only nearly fit along a ray.
+test "two fits that are flat along their valleys are still two places" {
+  (receiver, compass) =
+    (Instrument { id: 1, offset_sigma: none }, Instrument { id: 2, offset_sigma: none })
+  found = places([
+    observed(:range(at(-84.087, -50.935)), 150.804, 0.027).made_with(receiver),
+    observed(:range(at(-32.031, -3.166)), 78.336, 0.801).made_with(receiver),
+    observed(:bearing_to(at(92.423, 54.427)), 151.391, 0.221).made_with(compass),
+    observed(:bearing_to(at(14.131, -44.617)), 221.767, 0.46).made_with(compass),
+  ])
+
+  expect are_at(found, [at(-28.667, -0.078), at(60.002, 81.289)], 0.01)
+}

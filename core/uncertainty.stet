@@ -4,7 +4,9 @@
 
 import ./fit { Fit, chi_square_at }
 import ./locus { Locus }
-import ./observation { Observation, scene_center, scene_span, smallest_length, without_idle }
+import ./observation {
+  Observation, has_active_instrument, scene_center, scene_span, smallest_length, without_idle,
+}
 import ./offset { Offset, Offsets }
 import ./plane { Point, Vector, bearing, distance, heading, shortest_turn }
 import ./valley { Arm, arms, is_whole_curve }
@@ -23,12 +25,9 @@ pub fn Ellipse.contains(self, point: Point) -> Bool {
 pub fn error_ellipse(observations: [Observation], fit: Fit, sigmas: F64) -> Ellipse? {
   claim if result is some(ellipse) { identical(ellipse.center, fit.position) }
 
-  active = without_idle(observations)
-  if active.any(given => given.instrument is not none) {
-    return traced_ellipse(observations, fit, sigmas)
-  }
+  if has_active_instrument(observations) { return traced_ellipse(observations, fit, sigmas) }
 
-  contours = active.map(observation => Contour.of(observation, fit))
+  contours = without_idle(observations).map(observation => Contour.of(observation, fit))
   bend = Spread.of(contours.map(contour => (contour.blurred_curvature(sigmas), contour.weight)))
   wobble = Spread.of(contours.map(contour => (contour.tilt_sigma, contour.weight)))
 
