@@ -165,12 +165,7 @@ fn is_same_place(observations: [Observation], better: Fit, worse: Fit) -> Bool {
   // Far from the origin, rounding stops fits a little short of the place that they're heading for.
   rounding_in_sigmas = 4.0 * F64.epsilon() * worse.position.length() * worse.steep.stiffness.sqrt()
   if gap_in_sigmas <= 1e-3 + min(rounding_in_sigmas, 1.0) {
-    // Where curves only touch, a fit is flat, so any gap is no sigmas at all. Offsets can make
-    // curves touch in several places.
-    is_wide = gap.length() * max(better.steep.stiffness, worse.steep.stiffness).sqrt() > 1.0
-    return not (is_wide
-      and has_active_instrument(observations)
-      and worse.rise_at(observations, gap * 0.5) > 1e-3)
+    return not are_separate_flats(observations, better, worse)
   }
 
   // However far off the better fit is, the ridge may be only a few sigmas from the worse one.
@@ -179,6 +174,20 @@ fn is_same_place(observations: [Observation], better: Fit, worse: Fit) -> Bool {
   [0.5, 0.25, 0.75, 0.05, nearest].all(
     share => worse.rise_at(observations, gap * share) <= least_ridge
   )
+}
+
+// Where curves only touch, a fit is flat, so any gap along it is no sigmas at all. With offsets,
+// curves can touch in several places.
+fn are_separate_flats(observations: [Observation], better: Fit, worse: Fit) -> Bool {
+  gap = better.position - worse.position
+  if gap.length() * max(better.steep.stiffness, worse.steep.stiffness).sqrt() <= 1.0 {
+    return false
+  }
+
+  // Right on a sighted landmark, the ridges are nothing but rounding.
+  has_active_instrument(observations)
+    and gap.length() > 1e-6 * scene_span(observations)
+    and worse.rise_at(observations, gap * 0.5) > 1e-3
 }
 
 // Returns the indexes of up to `size` observations, each as unlike those before it as possible, so

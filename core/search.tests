@@ -107,3 +107,12 @@ test "two fits that are flat along their valleys are still two places" {
 
   expect are_at(found, [at(-28.667, -0.078), at(60.002, 81.289)], 0.01)
 }
+
+test "rounding doesn't split a fit that an offset puts on a landmark" {
+  (truth, post, compass) =
+    (at(40.0, 20.0), at(20.0, 40.0), Instrument { id: 1, offset_sigma: none })
+  var observations =
+    [at(40.0, 0.0), post].map(landmark => exact(:bearing_to(landmark), truth).made_with(compass))
+  for edit reading in observations { reading.value += 11.0 }
+  expect are_at(places([exact(:range(origin), truth)] + observations), [truth, post])
+}
