@@ -57,9 +57,16 @@ pub fn chi_square_at(observations: [Observation], position: Point) -> F64 {
 pub fn refine(observations: [Observation], start: Point) -> Fit? {
   claim if result is some(fit) { fit.is_scored_by(observations) }
 
+  refine_in(observations, scene_span(observations), start)
+}
+
+// The same, for a caller that has many starts and has worked out the scene's span once.
+pub fn refine_in(observations: [Observation], span: F64, start: Point) -> Fit? {
+  claim if result is some(fit) { fit.is_scored_by(observations) }
+
   // These are Gauss-Newton steps, each kept to a distance at which the last ones proved reliable.
   var here = try Fit.at(observations, start)
-  var reach = scene_span(observations)
+  var reach = span
   for _ in 0..most_steps {
     across = here.steep.best_step(reach)
     along = here.shallow.best_step(reach)
@@ -107,7 +114,22 @@ pub fn floor_near(observations: [Observation], start: Point, reach: F64) -> Fit?
   here
 }
 
+// A fit spends its time here, so plain observations make no pass to look for offsets.
 fn rows_at(observations: [Observation], position: Point) -> List<Row> {
+  var rows = List<Row>()
+  rows.reserve(observations.size)
+  for observation in observations {
+    if observation.instrument is not none { return rows_with_offsets(observations, position) }
+    rows.push(Row {
+      gradient: observation.quantity.gradient_at(position) / observation.sigma,
+      residual: observation.residual(position) / observation.sigma,
+    })
+  }
+
+  rows
+}
+
+fn rows_with_offsets(observations: [Observation], position: Point) -> List<Row> {
   offsets = Offsets.at(observations, position)
   var rows = observations.map(observation => Row {
     gradient: offsets.gradient(observation) / observation.sigma,

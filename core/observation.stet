@@ -223,7 +223,7 @@ fn center_of(observations: [Observation]) -> Point {
 
 // Returns a length that's typical of the scene, and large enough to step by at its coordinates.
 pub fn scene_span(observations: [Observation]) -> F64 {
-  // Every fit asks for this, so the usual case makes no copy.
+  // Plain observations needn't be copied.
   if observations.all(given => given.instrument is none) { return span_of(observations) }
   span_of(without_idle(observations))
 }

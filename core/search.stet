@@ -1,6 +1,6 @@
 // Finds every place that fits a set of observations about as well as the best one does.
 
-import ./fit { Fit, chi_square_at, refine }
+import ./fit { Fit, chi_square_at, refine, refine_in }
 import ./locus { crossings, footholds, spirals }
 import ./observation {
   Observation, Quantity, has_active_instrument, idle_instruments, landmarks_of, scene_span,
@@ -73,10 +73,11 @@ pub fn best_fits_from(observations: [Observation], starts: [Point], margin: F64)
   claim result.all(fit => fit.is_scored_by(observations))
   claim are_within(result, margin)
 
-  downhill = starts.filter_map(start => refine(observations, start))
+  span = scene_span(observations)
+  downhill = starts.filter_map(start => refine_in(observations, span, start))
   best = downhill.min_by(fit => fit.chi_square) else return []
   images = firmest_crossings(without_idle(observations), best.position)
-    .filter_map(start => refine(observations, start))
+    .filter_map(start => refine_in(observations, span, start))
 
   fits = (downhill + images).sorted_by(fit => fit.chi_square)
   var distinct = List<Fit>()
