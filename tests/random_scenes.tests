@@ -212,6 +212,38 @@ test "the most extreme numbers that are accepted give finite answers" (seed: u32
   }
 }
 
+test "extreme readings of instruments give finite answers too" {
+  set_time_limit(120s)
+  var rng = random.new(1), located = 0
+  for round in 0..300 {
+    offset_sigma: F64? = if rng.chance(0.5) { none } else { extreme_number(edit rng) }
+    var readings = List<Observation>()
+    for _ in 0..rng.between(3, 5) {
+      given = extreme_observation(edit rng)
+      id = match given.quantity {
+        :range(_) => 0
+        :angle(_, _) => 1
+        else => 2
+      }
+
+      reading = given.made_with(locate.instrument(id, offset_sigma))
+      readings.push(if reading.flaw_after(none) is none { reading } else { given })
+    }
+
+    confidence = [1e-300, 0.95, 1.0 - 1e-16][round % 3]
+    for fix in solve(readings, locate.Options { confidence }).verdict.fixes() {
+      located += 1
+      expect fix.position.is_finite() and fix.residuals.all(residual => residual.sigmas.is_finite())
+      expect 0.0 < fix.ellipse.semi_minor <= fix.ellipse.semi_major < F64.infinity()
+      expect fix.offsets.all(
+        offset => offset.amount.is_finite() and 0.0 < offset.sigma < F64.infinity()
+      )
+    }
+  }
+
+  expect located >= 50
+}
+
 test "one blunder is found among three hundred observations" {
   var rng = random.new(1)
   var scene = random_scene(edit rng, 300)

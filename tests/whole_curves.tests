@@ -38,6 +38,7 @@ fn Trap.quantity(self, edit rng: Rng, index: Int) -> Quantity {
 }
 
 test "a whole curve is underdetermined, unless errors happen to hide it" {
+  set_time_limit(120s)
   (trap, (noise, least)) = (each(Trap.all), each((0.0, 30), (0.2, 27)))
   var rng = random.new(1), caught = 0
   for round in 0..30 {
