@@ -144,7 +144,7 @@ pub fn solve(observations: [Observation], options: Options = Options {}) -> Repo
   // If the search finds a place where all of the observations agree, none of them is blamed.
   claim if succeeds
       and search.best_fits(observations, judge.margin_at(options.false_alarm_rate)).any(
-        fit => judge.passes_test(fit.chi_square, observations.size, none, options.false_alarm_rate)
+        fit => judge.passes_test(fit.chi_square, observations, none, options.false_alarm_rate)
       ) {
     result.rejected.is_empty() and result.verdict is not :disputed(_) | :conflicting
   }
@@ -164,6 +164,11 @@ pub fn solve(observations: [Observation], options: Options = Options {}) -> Repo
     every fix in result.verdict.fixes() { has_residuals_of(fix, observations) }
   }
 
+  // The offsets that a fix gives are the ones that were taken off its residuals.
+  claim if succeeds {
+    every fix in result.verdict.fixes() { has_offsets_of(fix, observations) }
+  }
+
   claim if succeeds and result.verdict is :ambiguous(fixes) | :disputed(fixes) { fixes.size >= 2 }
   claim if succeeds and observations.size < 2 { result.verdict is :underdetermined }
 
@@ -178,8 +183,16 @@ pub fn solve(observations: [Observation], options: Options = Options {}) -> Repo
 }
 
 fn refuse_flaws(observations: [Observation]) fails InvalidObservation {
+  claim fails == any index in 0..observations.size { flaw_at(observations, index) is not none }
+  claim if fails InvalidObservation { index, flaw } { flaw_at(observations, index) == flaw }
+
   var first_readings = Map<Int, Observation>()
   for index, given in observations {
+    invariant every earlier in 0..index { flaw_at(observations, earlier) is none }
+    invariant every id: Int {
+      identical(first_readings.get(id), first_reading(observations[..index], id))
+    }
+
     first = if given.instrument is some(tool) { first_readings.get(tool.id) } else { none }
     if given.flaw_after(first) is some(flaw) { fail InvalidObservation { index, flaw } }
     if first is none and given.instrument is some(tool) { first_readings[tool.id] = given }
@@ -225,6 +238,7 @@ fn verdict_on(observations: [Observation], options: Options) -> Verdict {
   }
 
   claim every fix in result.fixes() { has_residuals_of(fix, observations) }
+  claim every fix in result.fixes() { has_offsets_of(fix, observations) }
   claim if result is :disputed(fixes) { is_dispute(fixes) }
   claim if result is :ambiguous(fixes) | :disputed(fixes) { fixes.size >= 2 }
   claim if result is :ambiguous(fixes) { fixes.all(fix => fix.left_out == fixes[0].left_out) }
@@ -282,7 +296,13 @@ fn Offset.of(
 spec fn flaw_at(observations: [Observation], index: Int) -> Flaw? {
   given = observations[index]
   tool = given.instrument else return given.flaw_after(none)
-  given.flaw_after(observations[..index].first_where(other => other.instrument?.id == tool.id))
+  given.flaw_after(first_reading(observations[..index], tool.id))
+}
+
+spec fn first_reading(observations: [Observation], id: Int) -> Observation? {
+  last = observations.last() else return none
+  if first_reading(observations[..observations.size - 1], id) is some(first) { return first }
+  if last.instrument?.id == id { last } else { none }
 }
 
 spec fn Verdict.restates(self, finding: judge.Finding) -> Bool {
@@ -297,9 +317,23 @@ spec fn Verdict.restates(self, finding: judge.Finding) -> Bool {
 }
 
 spec fn has_residuals_of(fix: Fix, observations: [Observation]) -> Bool {
+  offsets = Offsets.at(judge.all_but(observations, fix.left_out), fix.position)
   fix.residuals.size == observations.size and every index, given in observations {
-    identical(fix.residuals[index].amount, given.residual(fix.position))
+    identical(fix.residuals[index].amount, offsets.residual(given))
+      and (given.instrument is not none
+        or identical(fix.residuals[index].amount, given.residual(fix.position)))
       and identical(fix.residuals[index].sigmas, fix.residuals[index].amount / given.sigma)
+  }
+}
+
+spec fn has_offsets_of(fix: Fix, observations: [Observation]) -> Bool {
+  offsets = Offsets.at(judge.all_but(observations, fix.left_out), fix.position)
+  every given in fix.offsets {
+    if offsets.by_id.get(given.instrument.id) is some(fitted) {
+      identical(given.amount, fitted.amount())
+    } else {
+      given.amount == 0.0 and identical(given.instrument.offset_sigma, some(given.sigma))
+    }
   }
 }
 

@@ -46,9 +46,7 @@ pub fn chi_square_at(observations: [Observation], position: Point) -> F64 {
     total += (offsets.residual(observation) / observation.sigma).powi(2)
   }
 
-  for _, offset in offsets.by_id {
-    if Row.of_offset(offset) is some(row) { total += row.residual.powi(2) }
-  }
+  for _, offset in offsets.by_id { total += Row.of_offset(offset).residual.powi(2) }
 
   total
 }
@@ -116,10 +114,23 @@ pub fn floor_near(observations: [Observation], start: Point, reach: F64) -> Fit?
 
 // A fit spends its time here, so plain observations make no pass to look for offsets.
 fn rows_at(observations: [Observation], position: Point) -> List<Row> {
+  claim are_rows_of(result, observations, Offsets.at(observations, position))
+
   var rows = List<Row>()
   rows.reserve(observations.size)
-  for observation in observations {
-    if observation.instrument is not none { return rows_with_offsets(observations, position) }
+  for done, observation in observations {
+    invariant rows.size == done and every index in 0..done {
+      observations[index].instrument is none
+        and identical(
+          rows[index].residual,
+          observations[index].residual(position) / observations[index].sigma,
+        )
+    }
+
+    if observation.instrument is not none {
+      return rows_with(observations, Offsets.at(observations, position))
+    }
+
     rows.push(Row {
       gradient: observation.quantity.gradient_at(position) / observation.sigma,
       residual: observation.residual(position) / observation.sigma,
@@ -129,22 +140,18 @@ fn rows_at(observations: [Observation], position: Point) -> List<Row> {
   rows
 }
 
-fn rows_with_offsets(observations: [Observation], position: Point) -> List<Row> {
-  offsets = Offsets.at(observations, position)
-  var rows = observations.map(observation => Row {
+fn rows_with(observations: [Observation], offsets: Offsets) -> List<Row> {
+  claim are_rows_of(result, observations, offsets)
+
+  observations.map(observation => Row {
     gradient: offsets.gradient(observation) / observation.sigma,
     residual: offsets.residual(observation) / observation.sigma,
-  })
-
-  for _, offset in offsets.by_id {
-    if Row.of_offset(offset) is some(row) { rows.push(row) }
-  }
-
-  rows
+  }) + List.filled_by(offsets.by_id.size, slot => Row.of_offset(offsets.by_id.value_at(slot)))
 }
 
-fn Row.of_offset(offset: Offset) -> Row? {
-  sigma = try offset.instrument.offset_sigma
+// An offset that's unknown costs nothing.
+fn Row.of_offset(offset: Offset) -> Row {
+  sigma = offset.instrument.offset_sigma else return Row { gradient: Vector.zero(), residual: 0.0 }
   Row { gradient: offset.gradient() / sigma, residual: offset.amount() / sigma }
 }
 
@@ -154,7 +161,7 @@ fn Fit.at(observations: [Observation], position: Point) -> Fit? {
   rows = rows_at(observations, position)
   var xx = 0.0, xy = 0.0, yy = 0.0, chi_square = 0.0
   for done, row in rows {
-    invariant identical(chi_square, misfit(observations[..done], position))
+    invariant identical(chi_square, sum_of_squares(rows.map(each => each.residual)[..done]))
 
     xx += row.gradient.x * row.gradient.x
     xy += row.gradient.x * row.gradient.y
@@ -195,9 +202,27 @@ pub spec fn Fit.is_scored_by(self, observations: [Observation]) -> Bool {
   identical(@chi_square, misfit(observations, @position))
 }
 
-// Chi-square, as claims state it. Floats round, so the order of the sum is part of it.
+// Chi-square, as claims state it.
 pub spec fn misfit(observations: [Observation], position: Point) -> F64 {
-  last = observations.last() else return 0.0
-  misfit(observations[..observations.size - 1], position)
-    + (last.residual(position) / last.sigma).powi(2)
+  opaque
+  sum_of_squares(errors(observations, Offsets.at(observations, position)))
+}
+
+// Each residual, and then each offset, in units of its expected error.
+spec fn errors(observations: [Observation], offsets: Offsets) -> [F64] {
+  observations.map(given => offsets.residual(given) / given.sigma)
+    + range_list(0, offsets.by_id.size).map(slot => {
+      offset = offsets.by_id.value_at(slot)
+      if offset.instrument.offset_sigma is some(sigma) { offset.amount() / sigma } else { 0.0 }
+    })
+}
+
+spec fn are_rows_of(rows: [Row], observations: [Observation], offsets: Offsets) -> Bool {
+  identical(rows.map(row => row.residual), errors(observations, offsets))
+}
+
+// Floats round, so the order of the sum is part of it.
+spec fn sum_of_squares(numbers: [F64]) -> F64 {
+  last = numbers.last() else return 0.0
+  sum_of_squares(numbers[..numbers.size - 1]) + last.powi(2)
 }

@@ -75,7 +75,7 @@ pub fn weigh(
 
   // If the search finds a place where all of the observations agree, none of them is blamed.
   claim if best_fits(observations, margin_at(false_alarm_rate), panel_size)
-      .any(fit => passes_test(fit.chi_square, observations.size, none, false_alarm_rate)) {
+      .any(fit => passes_test(fit.chi_square, observations, none, false_alarm_rate)) {
     match result {
       :located(candidates) => candidates.all(found => found.left_out is none)
       :underdetermined => true
@@ -124,9 +124,25 @@ fn is_repeat(a: Observation, b: Observation) -> Bool {
 fn is_consistent(fit: Fit, observations: [Observation], false_alarm_rate: F64) -> Bool {
   // A position uses up two degrees of freedom, and each unknown offset another, but two curves that
   // miss still leave a gap to explain.
-  unknown_offsets = Set.of(observations.filter_map(given => given.unknown_offset())).size
+  unknown_offsets = count_unknown_offsets(observations)
   tail_probability(fit.chi_square, max(observations.size - 2 - unknown_offsets, 1))
     >= false_alarm_rate
+}
+
+fn count_unknown_offsets(observations: [Observation]) -> Size {
+  claim result == unknown_offsets_in(observations)
+
+  var ids = Set<Int>()
+  for done, given in observations {
+    invariant ids.size == unknown_offsets_in(observations[..done])
+    invariant every id: Int {
+      ids.has(id) == observations[..done].any(other => other.unknown_offset() == id)
+    }
+
+    if given.unknown_offset() is some(id) { ids.add(id) }
+  }
+
+  ids.size
 }
 
 // Returns the fits that leave out a suspect, best first. An observation is a suspect if the others
@@ -275,15 +291,27 @@ spec fn can_leave_out(observations: [Observation], left_out: Int?) -> Bool {
   if left_out is some(index) { 0 <= index < observations.size } else { true }
 }
 
-// Whether a fit to `count` observations, less any that's left out, passes the chi-square test.
+// Whether a fit to these observations, less any that's left out, passes the chi-square test.
 pub spec fn passes_test(
   chi_square: F64,
-  count: Size,
+  observations: [Observation],
   left_out: Int?,
   false_alarm_rate: F64,
 ) -> Bool {
-  spare = if left_out is none { count - 2 } else { count - 3 }
+  opaque
+  used = all_but(observations, left_out)
+  spare = used.size - 2 - unknown_offsets_in(used)
   tail_probability(chi_square, if spare < 1 { 1 } else { spare }) >= false_alarm_rate
+}
+
+// Each unknown offset is counted at its instrument's first reading.
+spec fn unknown_offsets_in(observations: [Observation]) -> Int {
+  last = observations.last() else return 0
+  earlier = observations[..observations.size - 1]
+  is_new = last.instrument is some(tool)
+    and tool.offset_sigma is none
+    and not earlier.any(other => other.unknown_offset() == tool.id)
+  unknown_offsets_in(earlier) + if is_new { 1 } else { 0 }
 }
 
 // Whether a fit passes that test, or is within the margin of a place where the same observations
@@ -294,9 +322,10 @@ pub spec fn is_plausible(
   left_out: Int?,
   false_alarm_rate: F64,
 ) -> Bool {
-  passes_test(chi_square, observations.size, left_out, false_alarm_rate) or any place: Point {
+  opaque
+  passes_test(chi_square, observations, left_out, false_alarm_rate) or any place: Point {
     least = misfit(all_but(observations, left_out), place)
-    passes_test(least, observations.size, left_out, false_alarm_rate)
+    passes_test(least, observations, left_out, false_alarm_rate)
       and chi_square <= least + -2.0 * false_alarm_rate.ln()
   }
 }

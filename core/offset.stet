@@ -23,8 +23,17 @@ pub data Offset {
 pub data Base { reading: Observation?, sigma: F64, residual: F64, gradient: Vector }
 
 pub fn Offsets.at(observations: [Observation], position: Point) -> Offsets {
+  // Claims about chi-square call this, so it has to be known to return.
+  claim never panics
+  claim terminates
+
+  claim identical(result.position, position)
+  claim if observations.all(given => given.instrument is none) { result.by_id.is_empty() }
+
   var by_id = Map<Int, Offset>()
-  for given in observations {
+  for done, given in observations {
+    invariant are_all_in(observations[..done], by_id)
+
     instrument = given.instrument else continue
     edit offset = by_id.get_or_insert_by(instrument.id, () => Offset {
       instrument,
@@ -61,6 +70,12 @@ data Sums { weight: F64, residual: F64, gradient: Vector }
 
 // Moves each offset by the mean of what it leaves over. Returns the widest turn that was left over.
 fn Offsets.move_to_means(edit self, observations: [Observation]) -> F64 {
+  proved require are_all_in(observations, @by_id)
+
+  claim never panics
+  claim terminates
+  claim are_all_in(observations, @by_id) and identical(@position, old @position)
+
   var widest = 0.0
   var all_sums = @by_id.map((_, offset) => {
     weight = if offset.instrument.offset_sigma is some(sigma) { 1.0 / sigma.powi(2) } else { 0.0 }
@@ -146,4 +161,10 @@ fn Offset.residual_gradient(self, given: Observation, position: Point) -> Vector
 fn extra_distance(from: Point, a: Point, b: Point) -> F64 {
   if a == b { return 0.0 }
   (a - b).dot((a - from) + (b - from)) / (distance(from, a) + distance(from, b))
+}
+
+spec fn are_all_in(observations: [Observation], by_id: Map<Int, Offset>) -> Bool {
+  every given in observations {
+    if given.instrument is some(tool) { by_id.has(tool.id) }
+  }
 }
