@@ -239,6 +239,10 @@ fn verdict_on(observations: [Observation], options: Options) -> Verdict {
 
   claim every fix in result.fixes() { has_residuals_of(fix, observations) }
   claim every fix in result.fixes() { has_offsets_of(fix, observations) }
+  claim every fix in result.fixes() {
+    judge.is_plausible(fix.chi_square, observations, fix.left_out, options.false_alarm_rate)
+  }
+
   claim if result is :disputed(fixes) { is_dispute(fixes) }
   claim if result is :ambiguous(fixes) | :disputed(fixes) { fixes.size >= 2 }
   claim if result is :ambiguous(fixes) { fixes.all(fix => fix.left_out == fixes[0].left_out) }

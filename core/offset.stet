@@ -31,9 +31,7 @@ pub fn Offsets.at(observations: [Observation], position: Point) -> Offsets {
   claim if observations.all(given => given.instrument is none) { result.by_id.is_empty() }
 
   var by_id = Map<Int, Offset>()
-  for done, given in observations {
-    invariant are_all_in(observations[..done], by_id)
-
+  for given in observations {
     instrument = given.instrument else continue
     edit offset = by_id.get_or_insert_by(instrument.id, () => Offset {
       instrument,
