@@ -27,7 +27,7 @@ Each of these covers readings that were made with an instrument too.
 - Mirror images are both returned even if their ellipses overlap. Those that tie come in no promised order.
 - Independence is judged by the expected errors, always at 95%. So two bearings that are good to 1° have to cross at more than about 3.5°, and two ranges that are good to 1 m need landmarks more than about 3.5 m apart.
 - Dependent observations whose errors make them look independent still get a position.
-- An observation counts, however rough it is. So a tape with a hopeless bearing or a rough, distant beacon gives a position, whose ellipse is larger than the tape's circle.
+- An observation counts, however rough it is, except against a whole curve that an unknown offset leaves. So a tape with a hopeless bearing or a rough, distant beacon gives a position, whose ellipse is larger than the tape's circle.
 - Ranges count as one if their errors can't tell their landmarks apart, or if they fit all the way round a circle. Either way the landmarks have to be inside that circle.
 - Repeats of one measurement are underdetermined, even if they disagree. Ranges to landmarks that are only close together can conflict.
 - If dropping any of several observations resolves a conflict, as with one blunder among three ranges, the verdict is `disputed`, nothing is rejected, and each fix names the observation that it leaves out.
@@ -41,3 +41,8 @@ Each of these covers readings that were made with an instrument too.
 - A position may be on a sighted landmark, if the other observations put it there.
 - An instrument is known by its id. A reading that gives an id another offset sigma than its first reading did is invalid.
 - The limits on an offset's sigma are those on the sigma of the instrument's first reading.
+- Readings of a wholly unknown offset that all have the same landmarks say nothing about the position, but can conflict with each other. If they only have two different landmarks, or pairs of them, and there's nothing else, they're underdetermined even if they disagree.
+- With a wholly unknown offset, a whole curve fits if a fit's 95% region follows it to a landmark or to infinity at both ends. That's underdetermined even if a rough observation crosses it, unless the observations with no such offset are independent by themselves.
+- An offset's sigma counts, however wide it is. It blurs how that instrument's readings cross others, but not how they cross each other.
+- With instruments, an ellipse is lengthened where its region is over 1.5 times as long on one side. If the region has no far end, that's some 700 times the scene's span or the fix's distance. It's shortened where the region is plainly shorter, and an offset's sigma then comes from how far the offset changes along that region.
+- If the position is exactly on the landmark of a lone sighting, its wholly unknown offset has a sigma of 180°.
