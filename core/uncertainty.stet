@@ -148,6 +148,10 @@ fn drift_along_valley(observations: [Observation], fit: Fit, offset: Offset, sig
 
 // Whether a whole curve fits, as far as the errors can tell.
 pub fn is_dependent(observations: [Observation], fit: Fit, sigmas: F64) -> Bool {
+  if observations.all(given => given.instrument is none) {
+    return describe_one_curve(observations, fit, sigmas)
+  }
+
   known = observations.filter(given => given.unknown_offset() is none)
   if not are_alike(known, fit, sigmas) { return false }
   known.size == without_idle(observations).size or is_whole_curve(observations, fit, sigmas)
