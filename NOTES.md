@@ -1,7 +1,8 @@
 # Notes
 
 ## Open questions
-None.
+- **Should ranges that share a wholly unknown offset be able to have rates?** The ticket on rates lets any range have one, and takes its distance as measured. But adding one amount to every such reading would then change their expected errors, and so the position, the ellipse and the verdict, which rule 9 forbids. Rule 9 is kept, so they're refused. Giving the instrument an offset sigma gets them accepted. To allow them, either rule 9 has to except rates, or the distance has to be a fitted one, and then any readings would fit from far enough away.
+- **Is a negative range's error meant to grow with its size?** It's taken to. With its sign, the ticket's formula would shrink the expected error, to 0 or less.
 
 ## Rules that must always hold
 Each of these covers readings that were made with an instrument too.
@@ -17,6 +18,8 @@ Each of these covers readings that were made with an instrument too.
 9. Adding the same amount to every reading of an instrument whose offset is wholly unknown changes that offset and, but for rounding, nothing else.
 10. A lone reading on an instrument whose offset is wholly unknown is used, has a residual of 0, and changes nothing else.
 11. With no instrument, offsets play no part in my report.
+12. A plain range with a rate gives the report that I'd get by working out its sigma by hand, as `sigma + rate × distance / 1,000,000`.
+13. A rate of 0 is the same as none, and plays no part in my report.
 
 ## Other rules
 - An angle is measured at the unknown point, as with a sextant. One that's turned at a landmark can be given as a bearing from it.
@@ -40,7 +43,11 @@ Each of these covers readings that were made with an instrument too.
 - Every ellipse is finite. If the region is bounded at 95% but endless at the `confidence` that's asked for, it's drawn as a circle of some 1e16 times the scene's span.
 - A position may be on a sighted landmark, if the other observations put it there.
 - An instrument is known by its id. A reading that gives an id another offset sigma than its first reading did is invalid.
-- The limits on an offset's sigma are those on the sigma of the instrument's first reading.
+- The limits on an offset's sigma are those on the sigma of the instrument's first reading, whatever that reading's rate.
+- A range's rate applies to the size of its reading, with no offset taken off.
+- Readings that share a wholly unknown offset can't have rates (rule 9). The first with a rate is invalid, or the instrument's second reading if its first has one.
+- A lone reading of a wholly unknown offset may have a rate (rule 10). That only shows in its own offset's sigma, which then grows with the reading.
+- A negative rate, or one on a bearing or an angle, is named as the flaw whatever else is wrong with that observation.
 - Readings of a wholly unknown offset that all have the same landmarks say nothing about the position, but can conflict with each other. If they only have two different landmarks, or pairs of them, and there's nothing else, they're underdetermined even if they disagree.
 - With a wholly unknown offset, a whole curve fits if a fit's 95% region follows it to a landmark or to infinity at both ends. That's underdetermined even if a rough observation crosses it, unless the observations with no such offset are independent by themselves.
 - An offset's sigma counts, however wide it is. It blurs how that instrument's readings cross others, but not how they cross each other.
