@@ -21,14 +21,28 @@ pub type Quantity =
 // instrument just if its `id` is the same.
 pub data Instrument { id: Int, offset_sigma: F64? }
 
-// `sigma` is the expected error, as one standard deviation in the same unit as `value`. An
-// observation with no instrument is a plain one.
-pub data Observation { quantity: Quantity, value: F64, sigma: F64, instrument: Instrument? = none }
+// `sigma` is the expected error, as one standard deviation in the same unit as `value`, before any
+// `rate` adds to it. An observation with no instrument is a plain one.
+pub data Observation {
+  quantity: Quantity,
+  value: F64,
+  sigma: F64,
+  instrument: Instrument? = none,
+  rate: F64 = 0.0,  // In parts per million of a range's length.
+}
 
 // Returns the same observation as a reading of an instrument, so that it includes its offset.
 pub fn Observation.made_with(self, instrument: Instrument) -> Observation {
   Observation { ..self, instrument }
 }
+
+// Returns the same range, with an expected error that's its sigma plus this share of its length.
+pub fn Observation.with_rate(self, parts_per_million: F64) -> Observation {
+  Observation { ..self, rate: parts_per_million }
+}
+
+// An instrument's range may be negative, which mustn't make it more precise.
+fn Observation.expected_error(self) -> F64 { @sigma + @rate * @value.abs() / 1e6 }
 
 pub table Flaw      | description: Str {
   out_of_range      | "has a number that isn't finite, or is beyond 1e30"
@@ -37,6 +51,8 @@ pub table Flaw      | description: Str {
   same_landmark     | "is an angle between two landmarks that are in the same place"
   mixed_kinds       | "isn't the same kind of measurement as its instrument's first reading"
   mixed_offsets     | "gives its instrument another offset sigma than its first reading does"
+  negative_rate     | "has a negative rate"
+  misplaced_rate    | "has a rate, which only a range can have"
 }
 
 // Returns the reason that an observation can't be used, even by itself, if there is one.
@@ -51,8 +67,11 @@ pub fn Observation.flaw(self) -> Flaw? {
 
   claim if result is none and @quantity is :range(_) and @instrument is none { @value >= 0.0 }
 
+  if @rate != 0.0 and @quantity is not :range(_) { return :misplaced_rate }
+  if @rate < 0.0 { return :negative_rate }
+
   (first, second) = @quantity.landmarks()
-  numbers = [first.x, first.y, second.x, second.y, @value, @sigma]
+  numbers = [first.x, first.y, second.x, second.y, @value, @sigma, @rate, @expected_error()]
   if not numbers.all(number => number.abs() <= largest_number) { return :out_of_range }
   if @quantity is :range(_) and @instrument is none and @value < 0.0 { return :negative_distance }
 
@@ -90,8 +109,8 @@ pub fn Observation.flaw_after(self, first: Observation?) -> Flaw? {
     return if @instrument == earlier.instrument { none } else { :mixed_offsets }
   }
 
-  // An offset's sigma has the limits that the reading's own does.
-  Observation { ..self, sigma: try @instrument?.offset_sigma }.flaw()
+  // An offset's sigma has the limits that the reading's own does, but it doesn't grow.
+  Observation { ..self, sigma: try @instrument?.offset_sigma, rate: 0.0 }.flaw()
 }
 
 type Kind = range | bearing | angle
