@@ -173,7 +173,7 @@ pub fn solve(observations: [Observation], options: Options = Options {}) -> Repo
   claim if succeeds and observations.size < 2 { result.verdict is :underdetermined }
 
   refuse_flaws(observations)
-  verdict = verdict_on(observations, options)
+  verdict = verdict_on(observation.with_rates_applied(observations), options)
   culprit = verdict.culprit()
   Report {
     verdict,

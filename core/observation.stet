@@ -44,6 +44,12 @@ pub fn Observation.with_rate(self, parts_per_million: F64) -> Observation {
 // An instrument's range may be negative, which mustn't make it more precise.
 fn Observation.expected_error(self) -> F64 { @sigma + @rate * @value.abs() / 1e6 }
 
+// Returns the observations with each one's whole expected error as its sigma. The other modules in
+// this folder take them in that form, and never look at a rate.
+pub fn with_rates_applied(observations: [Observation]) -> List<Observation> {
+  observations.map(given => Observation { ..given, sigma: given.expected_error(), rate: 0.0 })
+}
+
 pub table Flaw      | description: Str {
   out_of_range      | "has a number that isn't finite, or is beyond 1e30"
   negative_distance | "has a negative distance"

@@ -1,8 +1,9 @@
 // Ranges whose expected errors grow with their lengths.
 
+import ../core/scenes { are_at }
 import ../locate {
-  Flaw, InvalidObservation, Observation, Point, angle, bearing_from, bearing_to, instrument, point,
-  range, solve,
+  Fix, Flaw, InvalidObservation, Observation, Point, angle, bearing_from, bearing_to, instrument,
+  point, range, solve,
 }
 
 const origin = Point { x: 0.0, y: 0.0 }
@@ -65,4 +66,116 @@ test "a rate doesn't move the limits on an offset's sigma" {
   expect refusal_of(reading.made_with(instrument(1, 1e30))) is none
   expect refusal_of(reading.made_with(instrument(1, 0.0)))
     == InvalidObservation { index: 1, flaw: :sigma_too_small }
+}
+
+fn only_fix(observations: [Observation]) -> Fix {
+  :unique(fix) = solve(observations).verdict else panic("expected one position")
+  fix
+}
+
+fn axes(fix: Fix, places: Int) -> (F64, F64) {
+  (fix.ellipse.semi_major.round_to(places), fix.ellipse.semi_minor.round_to(places))
+}
+
+fn rated(ranges: [Observation], rate: F64) -> List<Observation> {
+  ranges.map(given => given.with_rate(rate))
+}
+
+// Each row is a landmark's x and y, and what was read.
+fn meter_ranges(rows: [(F64, F64, F64)]) -> List<Observation> {
+  rows.map(((x, y, distance)) => range(point(x, y), distance, 0.003))
+}
+
+fn three_ranges() -> List<Observation> {
+  meter_ranges([(1000.0, 0.0, 1000.0), (0.0, 4000.0, 4000.0), (-300.0, -400.0, 500.0)])
+}
+
+fn five_ranges(last: F64) -> List<Observation> {
+  meter_ranges([
+    (100.0, 0.0, 100.0),
+    (0.0, 200.0, 200.0),
+    (-300.0, -400.0, 500.0),
+    (-120.0, 50.0, 130.0),
+    (4800.0, -3600.0, last),
+  ])
+}
+
+fn lengthened(ranges: [Observation], added: F64) -> List<Observation> {
+  ranges.map(given => Observation { ..given, value: given.value + added })
+}
+
+test "a rate widens and turns an ellipse" {
+  fix = only_fix(rated(three_ranges(), 2.0))
+  expect are_at([fix.position], [origin]) and fix.left_out is none
+  expect axes(fix, 4) == (0.0156, 0.0083) and fix.ellipse.bearing.round_to(1) == 141.7
+}
+
+test "a rate of 0 is the same as none, even if it replaces another" {
+  fix = only_fix(three_ranges())
+  expect axes(fix, 4) == (0.0073, 0.0052) and fix.ellipse.bearing.round_to(1) == 126.9
+  expect solve(rated(three_ranges(), 0.0)) == solve(three_ranges())
+  expect solve(rated(rated(three_ranges(), 2.0), 0.0)) == solve(three_ranges())
+}
+
+test "a sound long range is only rejected if it has no rate" {
+  expect solve(five_ranges(6000.025)).rejected == [4]
+
+  fix = only_fix(rated(five_ranges(6000.025), 2.0))
+  expect are_at([fix.position], [point(-0.00043, 0.00045)], 1e-5) and fix.left_out is none
+  expect fix.chi_square.round_to(2) == 2.71
+  expect fix.residuals[4].amount.round_to(4) == 0.0244
+  expect fix.residuals[4].sigmas.round_to(2) == 1.63
+}
+
+test "a blunder in a long range is still rejected, and measured by its whole expected error" {
+  report = solve(rated(five_ranges(6000.3), 2.0))
+  :unique(fix) = report.verdict else panic("expected one position")
+  expect are_at([fix.position], [origin]) and report.rejected == [4]
+  expect fix.residuals[4].amount.round_to(4) == 0.3 and fix.residuals[4].sigmas.round_to(1) == 20.0
+}
+
+test "both mirror images have ellipses that allow for a rate" {
+  report = solve(rated([range(origin, 5.0, 0.01), range(point(6.0, 0.0), 5.0, 0.01)], 2000.0))
+  :ambiguous(fixes) = report.verdict else panic("expected mirror images")
+  expect are_at(fixes.map(fix => fix.position), [point(3.0, 4.0), point(3.0, -4.0)])
+  expect fixes.all(fix => axes(fix, 4) == (0.0577, 0.0433)) and report.rejected.is_empty()
+}
+
+test "a beacon with a rate combines with a bearing" {
+  fix = only_fix([range(north, 100.0, 0.5).with_rate(20_000.0), bearing_to(north, 0.0, 0.5)])
+  expect are_at([fix.position], [origin]) and fix.left_out is none
+  expect axes(fix, 2) == (6.12, 2.14) and fix.ellipse.bearing.round_to(1).floor_mod(180.0) == 0.0
+}
+
+test "a range may have a rate and an instrument, in either order" {
+  meter = instrument(1, 0.05)
+  is_rate_first = each(false, true)
+  fix = only_fix(lengthened(five_ranges(6000.0), 0.03).map(given => {
+    if is_rate_first {
+      given.with_rate(2.0).made_with(meter)
+    } else {
+      given.made_with(meter).with_rate(2.0)
+    }
+  }))
+
+  expect are_at([fix.position], [origin], 1e-4) and fix.left_out is none
+  expect fix.chi_square.round_to(2) == 0.36
+  expect fix.offsets is [offset]
+    and offset.instrument == meter
+    and (offset.amount.round_to(4), offset.sigma.round_to(4)) == (0.03, 0.0018)
+}
+
+test "a rate can make two ranges too rough to be independent" {
+  pair = [range(point(-1.0, 0.0), 100.0, 0.01), range(point(1.0, 0.0), 100.0, 0.01)]
+  expect solve(pair).verdict is :ambiguous(_)
+  expect solve(rated(pair, 20_000.0)).verdict is :underdetermined
+}
+
+// With its sign, the first would have an expected error of 0, and the second of -0.5.
+test "a negative range's expected error grows with its size" {
+  (distance, expected_error) = each((-25.0, 1.0), (-50.0, 1.5))
+  receiver = instrument(1, 200.0)
+  reading = range(north, distance, 0.5).with_rate(20_000.0).made_with(receiver)
+  by_hand = range(north, distance, expected_error).made_with(receiver)
+  expect only_fix(three_ranges() + [reading]) == only_fix(three_ranges() + [by_hand])
 }
