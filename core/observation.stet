@@ -59,6 +59,7 @@ pub table Flaw      | description: Str {
   mixed_offsets     | "gives its instrument another offset sigma than its first reading does"
   negative_rate     | "has a negative rate"
   misplaced_rate    | "has a rate, which only a range can have"
+  unknown_distance  | "shares a wholly unknown offset with another reading, so neither can have a rate"
 }
 
 // Returns the reason that an observation can't be used, even by itself, if there is one.
@@ -112,7 +113,11 @@ pub fn Observation.flaw_after(self, first: Observation?) -> Flaw? {
   if @flaw() is some(flaw) { return flaw }
   if first is some(earlier) {
     if @quantity.kind() != earlier.quantity.kind() { return :mixed_kinds }
-    return if @instrument == earlier.instrument { none } else { :mixed_offsets }
+    if @instrument != earlier.instrument { return :mixed_offsets }
+
+    // Adding any amount to all of these readings mustn't change the fix, but with a rate it would.
+    has_rate = @rate != 0.0 or earlier.rate != 0.0
+    return if has_rate and @unknown_offset() is not none { :unknown_distance } else { none }
   }
 
   // An offset's sigma has the limits that the reading's own does, but it doesn't grow.

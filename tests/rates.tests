@@ -179,3 +179,24 @@ test "a negative range's expected error grows with its size" {
   by_hand = range(north, distance, expected_error).made_with(receiver)
   expect only_fix(three_ranges() + [reading]) == only_fix(three_ranges() + [by_hand])
 }
+
+test "readings that share a wholly unknown offset can't have a rate, whatever is added to them" {
+  receiver = instrument(1, none)
+  var readings = lengthened(five_ranges(6000.0), each(-1e6, 0.0, 1e6))
+    .map(given => given.made_with(receiver).with_rate(0.0))
+  expect are_at([only_fix(rated(three_ranges(), 2.0) + readings).position], [origin])
+
+  (changed, index) = each((0, 1), (1, 1), (4, 4))
+  readings[changed].rate = 2.0
+  expect solve(readings) fails InvalidObservation { index, flaw: :unknown_distance }
+}
+
+test "a lone reading of a wholly unknown offset may have a rate, which only its offset shows" {
+  (distance, offset_sigma) = each((150.0, 3.5), (-1000.0, 20.5))
+  lone = range(north, distance, 0.5).with_rate(20_000.0).made_with(instrument(1, none))
+  fix = only_fix(three_ranges() + [lone])
+  expect Fix { ..fix, residuals: fix.residuals[..3], offsets: [] } == only_fix(three_ranges())
+  expect fix.residuals[3].amount == 0.0
+  expect fix.offsets[0].amount.is_near(distance - 100.0, 1e-6)
+  expect fix.offsets[0].sigma.is_near(offset_sigma, 1e-4)
+}
