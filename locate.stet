@@ -2,7 +2,7 @@
 //
 // On the plane, x runs east and y runs north, in any one unit of length. Bearings are degrees
 // clockwise from north. Each `sigma` is an expected error, as one standard deviation in the unit of
-// its measurement.
+// its measurement. A range's can grow with its length, if it's given a rate by `with_rate`.
 
 pub module
 
@@ -126,32 +126,37 @@ pub fn solve(observations: [Observation], options: Options = Options {}) -> Repo
     result.rejected.is_empty() and is_dispute(fixes)
   }
 
+  // From here on, each observation's sigma is its whole expected error.
+  spec by_hand = observation.worked_by_hand(observations)
+
+  // A rate has no other say in the verdict, its ellipses or its offsets.
+  claim if succeeds { identical(result.verdict, verdict_on(by_hand, options)) }
+
   // Every fix passed the chi-square test, for the number of observations that it uses, or is within
   // the margin of a place where those observations do.
   claim if succeeds {
     every fix in result.verdict.fixes() {
-      judge.is_plausible(fix.chi_square, observations, fix.left_out, options.false_alarm_rate)
+      judge.is_plausible(fix.chi_square, by_hand, fix.left_out, options.false_alarm_rate)
     }
   }
 
   // That chi-square is the misfit of just those observations, at the fix's position.
   claim if succeeds {
     every fix in result.verdict.fixes() {
-      identical(fix.chi_square, misfit(judge.all_but(observations, fix.left_out), fix.position))
+      identical(fix.chi_square, misfit(judge.all_but(by_hand, fix.left_out), fix.position))
     }
   }
 
   // If the search finds a place where all of the observations agree, none of them is blamed.
   claim if succeeds
-      and search.best_fits(observations, judge.margin_at(options.false_alarm_rate)).any(
-        fit => judge.passes_test(fit.chi_square, observations, none, options.false_alarm_rate)
-      ) {
+      and search.best_fits(by_hand, judge.margin_at(options.false_alarm_rate))
+        .any(fit => judge.passes_test(fit.chi_square, by_hand, none, options.false_alarm_rate)) {
     result.rejected.is_empty() and result.verdict is not :disputed(_) | :conflicting
   }
 
   // The positions, their order and what they leave out are all decided without `confidence`.
   claim if succeeds {
-    result.verdict.restates(judge.weigh(observations, options.false_alarm_rate))
+    result.verdict.restates(judge.weigh(by_hand, options.false_alarm_rate))
   }
 
   // Every ellipse is drawn around its own fix.
@@ -161,12 +166,12 @@ pub fn solve(observations: [Observation], options: Options = Options {}) -> Repo
 
   // At every fix, each observation's residual is at its own index.
   claim if succeeds {
-    every fix in result.verdict.fixes() { has_residuals_of(fix, observations) }
+    every fix in result.verdict.fixes() { has_residuals_of(fix, by_hand) }
   }
 
   // The offsets that a fix gives are the ones that were taken off its residuals.
   claim if succeeds {
-    every fix in result.verdict.fixes() { has_offsets_of(fix, observations) }
+    every fix in result.verdict.fixes() { has_offsets_of(fix, by_hand) }
   }
 
   claim if succeeds and result.verdict is :ambiguous(fixes) | :disputed(fixes) { fixes.size >= 2 }

@@ -47,7 +47,19 @@ fn Observation.expected_error(self) -> F64 { @sigma + @rate * @value.abs() / 1e6
 // Returns the observations with each one's whole expected error as its sigma. The other modules in
 // this folder take them in that form, and never look at a rate.
 pub fn with_rates_applied(observations: [Observation]) -> List<Observation> {
+  claim identical(result, worked_by_hand(observations))
+
   observations.map(given => Observation { ..given, sigma: given.expected_error(), rate: 0.0 })
+}
+
+// The same, as claims state it: what a caller would give who worked out each sigma by hand.
+pub spec fn worked_by_hand(observations: [Observation]) -> [Observation] {
+  observations.map(given => Observation {
+    quantity: given.quantity,
+    value: given.value,
+    sigma: given.sigma + given.rate * given.value.abs() / 1_000_000.0,
+    instrument: given.instrument,
+  })
 }
 
 pub table Flaw      | description: Str {
@@ -73,6 +85,16 @@ pub fn Observation.flaw(self) -> Flaw? {
   }
 
   claim if result is none and @quantity is :range(_) and @instrument is none { @value >= 0.0 }
+  claim if result is none {
+    0.0 <= @rate <= 1e30 and (@rate == 0.0 or @quantity is :range(_))
+  }
+
+  claim (result == :misplaced_rate) == (@quantity is not :range(_) and @rate != 0.0)
+  claim (result == :negative_rate) == (@quantity is :range(_) and @rate < 0.0)
+
+  // A rate never makes an observation count for more than its sigma says, and 0 changes nothing.
+  claim if result is none { @sigma <= @expected_error() <= 1e30 }
+  claim if result is none and @rate == 0.0 { identical(@expected_error(), @sigma) }
 
   if @rate != 0.0 and @quantity is not :range(_) { return :misplaced_rate }
   if @rate < 0.0 { return :negative_rate }
@@ -108,6 +130,11 @@ pub fn Observation.flaw_after(self, first: Observation?) -> Flaw? {
       :bearing_to(_) | :bearing_from(_) => earlier.quantity is :bearing_to(_) | :bearing_from(_)
       :angle(_, _) => earlier.quantity is :angle(_, _)
     }
+  }
+
+  // No expected error depends on a wholly unknown offset that readings share.
+  claim if result is none and first is some(earlier) and @instrument is some(tool) {
+    tool.offset_sigma is not none or (@rate == 0.0 and earlier.rate == 0.0)
   }
 
   if @flaw() is some(flaw) { return flaw }
