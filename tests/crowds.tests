@@ -64,3 +64,56 @@ test "a receiver keeps both of its positions among beacons that can't tell them 
 
   expect are_at(solve(observations).verdict.fixes().map(fix => fix.position), [far, near], 0.05)
 }
+
+// Each row is a beacon's x and y, and what a precise receiver with an unknown offset read.
+fn received(rows: [(F64, F64, F64)]) -> List<Observation> {
+  rows.map(((x, y, distance)) => range(point(x, y), distance, 0.02).made_with(instrument(1, none)))
+}
+
+fn far_ranges(distances: [F64; 8], sigma: F64) -> List<Observation> {
+  beacons = [
+    point(1000.0, 0.0),
+    point(0.0, 1000.0),
+    point(-1000.0, 0.0),
+    point(0.0, -1000.0),
+    point(600.0, 800.0),
+    point(-600.0, -800.0),
+    point(800.0, -600.0),
+    point(-800.0, 600.0),
+  ]
+  List.filled_by(8, index => range(beacons[index], distances[index], sigma))
+}
+
+test "rough, distant beacons don't move a precise receiver far away" {
+  precise_ranges = received([(-10.0, 15.0, 18.03), (-5.0, 5.0, 7.07), (0.0, 20.0, 20.0)])
+  rough = far_ranges([930.0, 1040.0, 1130.0, 940.0, 900.0, 1050.0, 880.0, 1000.0], 100.0)
+  :unique(fix) = solve(precise_ranges + rough).verdict else panic("expected one position")
+  expect are_at([fix.position], [point(0.02, -0.05)], 0.005)
+  expect fix.chi_square.round_to(2) == 5.39 and fix.left_out is none
+}
+
+test "rough, distant beacons get no sound reading blamed, in either order" {
+  (precise_ranges, distances, chi_square) = each(
+    (
+      received([(-5.0, 0.0, 5.0), (5.0, 10.0, 11.18), (20.0, -15.0, 25.0)]),
+      [970.0, 1020.0, 1080.0, 1030.0, 1060.0, 1040.0, 970.0, 1000.0],
+      5.88,
+    ),
+    (
+      received([(-5.0, -5.0, 7.07), (5.0, -5.0, 7.07), (10.0, 0.0, 10.0)]),
+      [980.0, 1040.0, 970.0, 1020.0, 990.0, 970.0, 920.0, 980.0],
+      4.44,
+    ),
+    (
+      received([(0.0, -5.0, 5.0), (0.0, 10.0, 10.0), (15.0, 20.0, 25.0), (20.0, -5.0, 20.62)]),
+      [920.0, 1020.0, 1060.0, 1040.0, 960.0, 1060.0, 940.0, 950.0],
+      9.33,
+    ),
+  )
+
+  var observations = precise_ranges + far_ranges(distances, 50.0)
+  if each(false, true) { observations.reverse() }
+  :unique(fix) = solve(observations).verdict else panic("expected one position")
+  expect are_at([fix.position], [Point.zero()], 0.01)
+  expect fix.chi_square.round_to(2) == chi_square and fix.left_out is none
+}
