@@ -136,6 +136,15 @@ pub fn Tool.quantity(self, edit rng: Rng) -> Quantity {
   }
 }
 
+// Only a sextant uses the `other` landmark.
+pub fn Tool.aimed_at(self, landmark: Point, other: Point) -> Quantity {
+  match self {
+    :receiver => :range(landmark)
+    :compass => :bearing_to(landmark)
+    :sextant => :angle(landmark, other)
+  }
+}
+
 // Adds noisy readings of a new instrument, and returns its true offset.
 pub fn Scene.measure(edit self, edit rng: Rng, tool: Tool, offset_sigma: F64?, count: Size) -> F64 {
   instrument = Instrument { id: @observations.size, offset_sigma }

@@ -1,9 +1,11 @@
 // Tries a few precise observations among many rough ones, which are too many to cross in pairs.
 
 import random { Rng }
+import ../core/chi_square { tail_probability }
+import ../core/fit { chi_square_at }
 import ../core/plane { heading }
-import ../core/scenes { are_at, exact, random_point, true_chi_square }
-import ../locate { Observation, Point, instrument, point, range, solve }
+import ../core/scenes { Tool, are_at, exact, random_point, true_chi_square }
+import ../locate { Instrument, Observation, Point, instrument, point, range, solve }
 
 test "two tapes keep both mirror images among beacons that can't tell them apart" {
   (north, south) = (point(3.0, 4.0), point(3.0, -4.0))
@@ -116,4 +118,66 @@ test "rough, distant beacons get no sound reading blamed, in either order" {
   :unique(fix) = solve(observations).verdict else panic("expected one position")
   expect are_at([fix.position], [Point.zero()], 0.01)
   expect fix.chi_square.round_to(2) == chi_square and fix.left_out is none
+}
+
+// Returns noisy readings, made at the origin, of landmarks up to `reach` away along each axis.
+fn sound_readings(
+  edit rng: Rng,
+  tool: Tool,
+  count: Size,
+  reach: F64,
+  sigma: F64,
+) -> List<Observation> {
+  List.filled_by(count, _ => {
+    (landmark, other) =
+      (random_point(edit rng) * (reach / 100.0), random_point(edit rng) * (reach / 100.0))
+    var reading = exact(tool.aimed_at(landmark, other), Point.zero(), sigma)
+    reading.value += sigma * rng.normal()
+    if tool is :receiver { reading.value = reading.value.abs() }
+    reading
+  })
+}
+
+// Returns an instrument's precise readings of close landmarks, and then a crowd of rough ones of
+// distant landmarks, which may be plain or have an instrument of their own.
+fn precise_among_rough(edit rng: Rng, tool: Tool, count: Size) -> List<Observation> {
+  own = instrument(1, if rng.chance(0.8) { none } else { 100.0 })
+  other: Instrument? = if rng.chance(0.8) { none } else { instrument(2, none) }
+  (crowd_size, reach) = (rng.between(7, 10), F64(10).pow(2.7 + rng.float()))
+  rough = if rng.chance(0.7) {
+    sound_readings(edit rng, :receiver, crowd_size, reach, reach / 10.0)
+  } else {
+    sound_readings(edit rng, :compass, crowd_size, reach, 5.0)
+  }
+
+  sound_readings(edit rng, tool, count, 20.0, 0.02).map(reading => reading.made_with(own))
+    + rough.map(reading => Observation { ..reading, instrument: other })
+}
+
+test "any mix of rough and precise readings that agree gets its best fit, and no blame" {
+  set_time_limit(120s)
+  (tool, rounds) = each((Tool.receiver, 200), (Tool.compass, 30), (Tool.sextant, 30))
+  var rng = random.new(1)
+  for round in 0..rounds {
+    var observations = precise_among_rough(edit rng, tool, 3 + round % 3)
+    rng.shuffle(edit observations)
+    at_truth = chi_square_at(observations, Point.zero())
+    if tail_probability(at_truth, observations.size - 4) < 0.001 { continue }
+
+    fixes = solve(observations).verdict.fixes()
+    expect fixes.first() is some(best) and best.chi_square <= at_truth
+    expect fixes.all(fix => fix.left_out is none)
+  }
+}
+
+test "a blunder among rough and precise readings leaves the best fit to the others" {
+  set_time_limit(120s)
+  var rng = random.new(1)
+  for _ in 0..60 {
+    var observations = precise_among_rough(edit rng, :receiver, 5)
+    at_truth = chi_square_at(observations[1..], Point.zero())
+    observations[0].value += 30.0
+    rng.shuffle(edit observations)
+    expect solve(observations).verdict.fixes().first() is some(best) and best.chi_square <= at_truth
+  }
 }
