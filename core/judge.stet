@@ -5,7 +5,7 @@ import ./fit { Fit, misfit }
 import ./observation { Observation, without_idle }
 import ./offset { Offset }
 import ./plane { Point }
-import ./search { best_fits, best_fits_from, panel, separation, usual_panel_size }
+import ./search { best_fits, best_fits_from, on_any_panel, separation, usual_panel_size }
 import ./uncertainty {
   Ellipse, error_ellipse, horizon, is_at_infinity, is_dependent, offset_sigma, runs_off,
 }
@@ -163,10 +163,10 @@ fn drop_each_in_turn(
     trial => is_plausible(trial.fit.chi_square, observations, trial.left_out, false_alarm_rate)
   )
 
-  // If the culprit isn't on the panel, there's no need for a new search. The answer is near where
-  // the panel alone puts it, or if the blunder is slight, near the compromise.
+  // If the culprit isn't on a panel, there's no need for a new search. The answer is near where
+  // the panels alone put it, or if the blunder is slight, near the compromise.
   margin = margin_at(false_alarm_rate)
-  members = panel(observations, panel_size)
+  members = on_any_panel(observations, panel_size)
   panel_fits = best_fits(members.map(index => observations[index]), margin, panel_size)
   leads = (panel_fits + compromises).map(fit => fit.position)
 
