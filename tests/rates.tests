@@ -200,3 +200,32 @@ test "a lone reading of a wholly unknown offset may have a rate, which only its 
   expect fix.offsets[0].amount.is_near(distance - 100.0, 1e-6)
   expect fix.offsets[0].sigma.is_near(offset_sigma, 1e-4)
 }
+
+// These were taken near the origin, with an offset of about -100.
+fn six_beacons(added: F64) -> List<Observation> {
+  rows = [
+    (100.0, 0.0, 2.0),
+    (0.0, 100.0, 2.0),
+    (-60.0, -80.0, -2.0),
+    (-96.0, 28.0, -2.0),
+    (80.0, -60.0, -2.0),
+    (-80.0, 60.0, 2.0),
+  ]
+  rows.map(((x, y, distance)) => {
+    range(point(x, y), distance + added, 0.5).with_rate(20_000.0).made_with(instrument(1, 100.0))
+  })
+}
+
+test "a large offset doesn't make a range with a rate look precise" {
+  fix = only_fix(six_beacons(0.0))
+  expect are_at([fix.position], [point(-1.056, -2.569)], 1e-3) and fix.left_out is none
+  expect fix.residuals.all(residual => (residual.amount / residual.sigmas).is_near(2.54, 1e-12))
+  expect fix.chi_square.round_to(2) == 2.24 and axes(fix, 2) == (4.32, 3.18)
+  expect (fix.offsets[0].amount.round_to(2), fix.offsets[0].sigma.round_to(2)) == (-100.12, 1.05)
+}
+
+test "a rate applies to an offset's sigma even if the offset turns out to be small" {
+  fix = only_fix(six_beacons(100.0))
+  expect are_at([fix.position], [point(-1.053, -2.567)], 1e-3) and fix.left_out is none
+  expect axes(fix, 2) == (7.65, 5.63)
+}
