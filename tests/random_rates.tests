@@ -61,3 +61,31 @@ test "a 3 mm + 2 ppm meter's ellipse holds the true position 95% of the time" {
 
   expect 181 <= held <= 199
 }
+
+// The bounds are about three standard deviations from 95% and 0.1% of 150. A wide offset sigma is
+// allowed for cautiously, so ellipses may hold more often.
+test "a 0.5 + 2% beacon's ellipse holds the true position, however large its offset" {
+  set_time_limit(120s)
+  offset_sigma = each(10.0, 100.0, 300.0)
+  var rng = random.new(1), held = 0, false_alarms = 0
+  for _ in 0..150 {
+    (truth, offset) = (random_point(edit rng), offset_sigma * rng.normal())
+    readings = List.filled_by(6, _ => {
+      beacon = random_point(edit rng)
+      distance = true_value(:range(beacon), truth)
+      error = (0.5 + 0.02 * distance) * rng.normal()
+      range(beacon, distance + offset + error, 0.5)
+        .with_rate(20_000.0)
+        .made_with(instrument(1, offset_sigma))
+    })
+
+    verdict = solve(readings).verdict
+    if verdict.fixes().any(fix => fix.ellipse.contains(truth)) { held += 1 }
+    if verdict is :conflicting or verdict.fixes().any(fix => fix.left_out is not none) {
+      false_alarms += 1
+    }
+  }
+
+  expect held >= 134
+  expect false_alarms <= 1
+}
