@@ -1,13 +1,9 @@
 # Notes
 
-## Open questions
-- **Should ranges that share a wholly unknown offset be able to have rates?** The ticket on rates lets any range have one, and takes its distance as measured. But adding one amount to every such reading would then change their expected errors, and so the position, the ellipse and the verdict, which rule 9 forbids. Rule 9 is kept, so they're refused. Giving the instrument an offset sigma gets them accepted. To allow them, either rule 9 has to except rates, or the distance has to be a fitted one, and then any readings would fit from far enough away.
-- **Is a negative range's error meant to grow with its size?** It's taken to. With its sign, the ticket's formula would shrink the expected error, to 0 or less.
-
 ## Rules that must always hold
 Each of these covers readings that were made with an instrument too.
 
-1. If my measurements and instruments are as good as I said, one of the positions is where I am, and its ellipse holds me about as often as it promises. That has a limit, for bearings as well as angles: with no range, from more than about five times the landmarks' spread away, ellipses hold less often than they promise, and every position may be wrong. A range whose offset is wholly unknown doesn't count as a range there.
+1. If my measurements and instruments are as good as I said, one of the positions is where I am, and its ellipse holds me about as often as it promises. That has a limit, for bearings as well as angles: with no range, from more than about five times the landmarks' spread away, ellipses hold less often than they promise, and every position may be wrong. A range whose offset is wholly unknown doesn't count as a range there. Rates have a limit too: near 10%, or with hundreds of readings at 2%, they pull the fix toward the beacons, so that ellipses hold less often.
 2. If I'm given the best position, I'm also given its mirror image, or any other position, whatever offset it needs, whenever that's within the margin, which is `-2 ln(false_alarm_rate)` in chi-square, or 13.8 by default.
 3. With too few independent observations, I'm told so, and get no position. That includes wholly unknown offsets that leave a whole curve fitting, as far as the errors can tell.
 4. Each of my observations is listed exactly once, as used or rejected, and has a residual at every position.
@@ -44,7 +40,6 @@ Each of these covers readings that were made with an instrument too.
 - A position may be on a sighted landmark, if the other observations put it there.
 - An instrument is known by its id. A reading that gives an id another offset sigma than its first reading did is invalid.
 - The limits on an offset's sigma are those on the sigma of the instrument's first reading, whatever that reading's rate.
-- A range's rate applies to the size of its reading, with no offset taken off.
 - Readings that share a wholly unknown offset can't have rates (rule 9). The first with a rate is invalid, or the instrument's second reading if its first has one.
 - A lone reading of a wholly unknown offset may have a rate (rule 10). That only shows in its own offset's sigma, which then grows with the reading.
 - A negative rate, or one on a bearing or an angle, is named as the flaw whatever else is wrong with that observation.

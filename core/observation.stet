@@ -41,8 +41,12 @@ pub fn Observation.with_rate(self, parts_per_million: F64) -> Observation {
   Observation { ..self, rate: parts_per_million }
 }
 
-// An instrument's range may be negative, which mustn't make it more precise.
-fn Observation.expected_error(self) -> F64 { @sigma + @rate * @value.abs() / 1e6 }
+// An offset can make a long range read as short or negative, which mustn't make it more precise.
+fn Observation.expected_error(self) -> F64 {
+  @error_over(@value.abs() + (@instrument?.offset_sigma else 0.0))
+}
+
+fn Observation.error_over(self, length: F64) -> F64 { @sigma + @rate * length / 1e6 }
 
 // Returns the observations with each one's whole expected error as its sigma. The other modules in
 // this folder take them in that form, and never look at a rate.
@@ -57,7 +61,8 @@ pub spec fn worked_by_hand(observations: [Observation]) -> [Observation] {
   observations.map(given => Observation {
     quantity: given.quantity,
     value: given.value,
-    sigma: given.sigma + given.rate * given.value.abs() / 1_000_000.0,
+    sigma: given.sigma
+      + given.rate * (given.value.abs() + (given.instrument?.offset_sigma else 0.0)) / 1_000_000.0,
     instrument: given.instrument,
   })
 }
@@ -92,15 +97,11 @@ pub fn Observation.flaw(self) -> Flaw? {
   claim (result == :misplaced_rate) == (@quantity is not :range(_) and @rate != 0.0)
   claim (result == :negative_rate) == (@quantity is :range(_) and @rate < 0.0)
 
-  // A rate never makes an observation count for more than its sigma says, and 0 changes nothing.
-  claim if result is none { @sigma <= @expected_error() <= 1e30 }
-  claim if result is none and @rate == 0.0 { identical(@expected_error(), @sigma) }
-
   if @rate != 0.0 and @quantity is not :range(_) { return :misplaced_rate }
   if @rate < 0.0 { return :negative_rate }
 
   (first, second) = @quantity.landmarks()
-  numbers = [first.x, first.y, second.x, second.y, @value, @sigma, @rate, @expected_error()]
+  numbers = [first.x, first.y, second.x, second.y, @value, @sigma, @rate, @error_over(@value.abs())]
   if not numbers.all(number => number.abs() <= largest_number) { return :out_of_range }
   if @quantity is :range(_) and @instrument is none and @value < 0.0 { return :negative_distance }
 
@@ -137,7 +138,23 @@ pub fn Observation.flaw_after(self, first: Observation?) -> Flaw? {
     tool.offset_sigma is not none or (@rate == 0.0 and earlier.rate == 0.0)
   }
 
+  // A rate never makes an observation count for more than its sigma says, and 0 changes nothing. A
+  // first reading's offset sigma is positive, as claimed above.
+  claim if result is none { @expected_error() <= 1e30 }
+  claim if result is none and (first?.instrument?.offset_sigma else 0.0) >= 0.0 {
+    @sigma <= @expected_error()
+  }
+
+  claim if result is none and @rate == 0.0 { identical(@expected_error(), @sigma) }
+
   if @flaw() is some(flaw) { return flaw }
+  if @instrument_flaw(first) is some(flaw) { return flaw }
+
+  // This comes last, so that a bad offset sigma is named for what it is.
+  if @expected_error() <= largest_number { none } else { :out_of_range }
+}
+
+fn Observation.instrument_flaw(self, first: Observation?) -> Flaw? {
   if first is some(earlier) {
     if @quantity.kind() != earlier.quantity.kind() { return :mixed_kinds }
     if @instrument != earlier.instrument { return :mixed_offsets }

@@ -15,7 +15,8 @@ fn give_rates(edit rng: Rng, edit scene: Scene) {
 
 fn worked_by_hand(given: Observation) -> Observation {
   :range(landmark) = given.quantity else return given
-  sigma = given.sigma + given.rate * given.value.abs() / 1_000_000.0
+  offset_sigma = given.instrument?.offset_sigma else 0.0
+  sigma = given.sigma + given.rate * (given.value.abs() + offset_sigma) / 1_000_000.0
   Observation { ..range(landmark, given.value, sigma), instrument: given.instrument }
 }
 

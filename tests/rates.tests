@@ -62,10 +62,21 @@ test "a refusal says that the rate is what's wrong" {
 }
 
 test "a rate doesn't move the limits on an offset's sigma" {
-  reading = range(north, 1e6, 1.0).with_rate(1e29)
+  reading = range(north, 1e29, 1e20).with_rate(500_000.0)
   expect refusal_of(reading.made_with(instrument(1, 1e30))) is none
-  expect refusal_of(reading.made_with(instrument(1, 0.0)))
-    == InvalidObservation { index: 1, flaw: :sigma_too_small }
+  expect refusal_of(
+    range(north, 1e6, 1.0).with_rate(1e29).made_with(instrument(1, each(0.0, -1e20)))
+  ) == InvalidObservation { index: 1, flaw: :sigma_too_small }
+}
+
+test "an offset's sigma can't take any reading's expected error beyond 1e30" {
+  var readings = List.filled(3, range(north, 1.0, 1.0).made_with(instrument(1, 1e16)))
+  index = each(0..3)
+  readings[index].rate = 0.99e20
+  expect solve(readings).used.size == 3
+
+  readings[index].rate = 1.01e20
+  expect solve(readings) fails InvalidObservation { index, flaw: :out_of_range }
 }
 
 fn only_fix(observations: [Observation]) -> Fix {
@@ -171,9 +182,9 @@ test "a rate can make two ranges too rough to be independent" {
   expect solve(rated(pair, 20_000.0)).verdict is :underdetermined
 }
 
-// With its sign, the first would have an expected error of 0, and the second of -0.5.
+// With its sign, the first would have an expected error of 4, and the second of 3.5.
 test "a negative range's expected error grows with its size" {
-  (distance, expected_error) = each((-25.0, 1.0), (-50.0, 1.5))
+  (distance, expected_error) = each((-25.0, 5.0), (-50.0, 5.5))
   receiver = instrument(1, 200.0)
   reading = range(north, distance, 0.5).with_rate(20_000.0).made_with(receiver)
   by_hand = range(north, distance, expected_error).made_with(receiver)
