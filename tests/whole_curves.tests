@@ -3,7 +3,7 @@
 import random { Rng }
 import ../core/plane { heading }
 import ../core/scenes { are_at, exact, random_point }
-import ../locate { Observation, Point, Quantity, instrument, point, range, solve }
+import ../locate { Observation, Point, Quantity, bearing_to, instrument, point, range, solve }
 
 const origin = Point { x: 0.0, y: 0.0 }
 
@@ -89,4 +89,43 @@ test "an offset's sigma only blurs the crossing of two different instruments' be
       .made_with(instrument(second_id, F64(24).sqrt()))
     expect is_found_at([first, second], origin) == (share > 1.0)
   }
+}
+
+// Returns landmarks that are 2 apart, around the origin.
+fn grid(columns: Size, rows: Size) -> List<Point> {
+  List.filled_by(columns * rows, index => {
+    point(F64(2 * (index % columns) - columns + 1), F64(2 * (index / columns) - rows + 1))
+  })
+}
+
+// These were taken at (1, 0).
+fn among_beacons() -> List<Observation> {
+  readings(grid(5, 5).map(beacon => Quantity.range(beacon)), point(1.0, 0.0), 2.0)
+    .map(reading => Observation { ..reading, value: reading.value.round_to(2) })
+}
+
+test "a rough receiver in the middle of many beacons has a position" {
+  :unique(fix) = solve(among_beacons()).verdict else panic("expected one position")
+  expect are_at([fix.position], [point(1.0, 0.0)], 0.01) and fix.left_out is none
+  expect fix.ellipse.semi_major.round_to(1) == 1.4 and fix.ellipse.semi_minor.round_to(1) == 1.4
+  expect fix.offsets[0].amount.abs() < 0.005 and fix.offsets[0].sigma.round_to(2) == 0.41
+}
+
+test "a blunder is rejected in the middle of many beacons" {
+  var observations = among_beacons()
+  observations[0].value += 50.0
+  report = solve(observations)
+  expect report.verdict is :unique(fix) and are_at([fix.position], [point(1.0, 0.0)], 0.01)
+  expect report.rejected == [0]
+}
+
+test "a receiver beyond its row of beacons, or a compass on its circle, has no position" {
+  curve = each(
+    [10.0, 20.0, 30.0].map(x => range(point(x, 0.0), x, 0.1)),
+    [(0.0, 100.0, 45.0), (100.0, 0.0, 90.0), (0.0, -100.0, 135.0)].map(
+      ((x, y, degrees)) => bearing_to(point(x, y), degrees, 1.0)
+    ),
+  )
+
+  expect solve(curve.map(given => given.made_with(instrument(1, none)))).verdict is :underdetermined
 }
