@@ -1,8 +1,9 @@
 // Tries the line between too few independent readings and just enough, where there are offsets.
 
 import random { Rng }
+import ../core/fit { chi_square_at }
 import ../core/plane { heading }
-import ../core/scenes { are_at, exact, random_point }
+import ../core/scenes { Tool, are_at, exact, random_point }
 import ../locate { Observation, Point, Quantity, bearing_to, instrument, point, range, solve }
 
 const origin = Point { x: 0.0, y: 0.0 }
@@ -128,4 +129,41 @@ test "a receiver beyond its row of beacons, or a compass on its circle, has no p
   )
 
   expect solve(curve.map(given => given.made_with(instrument(1, none)))).verdict is :underdetermined
+}
+
+// Whether the 95% region is within `radius` of the true position, going by rings around it.
+fn are_confined(observations: [Observation], truth: Point, radius: F64) -> Bool {
+  limit = chi_square_at(observations, truth) + 5.99
+  for scale in [1.0, 1.5, 3.0, 10.0, 1000.0] {
+    for degrees in 0..360 by 3 {
+      place = truth + heading(F64(degrees)) * radius * scale
+      if chi_square_at(observations, place) <= limit { return false }
+    }
+  }
+
+  true
+}
+
+test "readings that only fit a patch among their landmarks have a position" {
+  set_time_limit(120s)
+  (tool, unit, rounds) =
+    each((Tool.receiver, 1.0, 40), (Tool.compass, 15.0, 4), (Tool.sextant, 15.0, 4))
+  (columns, rows, roughness) = each((3, 3, 1.0), (5, 5, 2.0), (8, 2, 1.0))
+  var rng = random.new(1), confined = 0
+  for _ in 0..rounds {
+    landmarks = grid(columns, rows).map(place => place + random_point(edit rng) / 500.0)
+    quantities = List.filled_by(landmarks.size, index => {
+      tool.aimed_at(landmarks[index], landmarks[(index + 1) % landmarks.size])
+    })
+
+    truth = random_point(edit rng) / 100.0
+    var observations = readings(quantities, truth, roughness * unit)
+    for edit reading in observations { reading.value += 33.0 + reading.sigma * rng.normal() }
+    if are_confined(observations, truth, 4.0) {
+      confined += 1
+      expect solve(observations).verdict is not :underdetermined
+    }
+  }
+
+  expect confined >= rounds / 2
 }
