@@ -16,6 +16,8 @@ Each of these covers readings that were made with an instrument too.
 11. With no instrument, offsets play no part in my report.
 12. A plain range with a rate gives the report that I'd get by working out its sigma by hand, as `sigma + rate × distance / 1,000,000`.
 13. A rate of 0 is the same as none, and plays no part in my report.
+14. If all of my readings pass the test at the place where I am, none is rejected or left out, and I'm told of no conflict, however I mix rough and precise ones.
+15. Readings that confine me to a small patch aren't `underdetermined` because of an offset, whether it has a sigma or is wholly unknown.
 
 ## Other rules
 - An angle is measured at the unknown point, as with a sextant. One that's turned at a landmark can be given as a bearing from it.
@@ -45,6 +47,7 @@ Each of these covers readings that were made with an instrument too.
 - A negative rate, or one on a bearing or an angle, is named as the flaw whatever else is wrong with that observation.
 - Readings of a wholly unknown offset that all have the same landmarks say nothing about the position, but can conflict with each other. If they only have two different landmarks, or pairs of them, and there's nothing else, they're underdetermined even if they disagree.
 - With a wholly unknown offset, a whole curve fits if a fit's 95% region follows it to a landmark or to infinity at both ends. That's underdetermined even if a rough observation crosses it, unless the observations with no such offset are independent by themselves.
+- A region is a patch, and not a curve, if it's smaller than the instruments' field of landmarks, and isn't thin. One as long as that field may be four times as long as it's wide, one half that long eight times, and so on. A curve that's over 5.99 worse than such a patch, in chi-square, is only another position.
 - An offset's sigma counts, however wide it is. It blurs how that instrument's readings cross others, but not how they cross each other.
 - With instruments, an ellipse is lengthened where its region is over 1.5 times as long on one side. If the region has no far end, that's some 700 times the scene's span or the fix's distance. It's shortened where the region is plainly shorter, and an offset's sigma then comes from how far the offset changes along that region.
 - If the position is exactly on the landmark of a lone sighting, its wholly unknown offset has a sigma of 180°.

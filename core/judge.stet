@@ -221,7 +221,7 @@ fn left_out_within(best_first: [Trial], excess: F64) -> List<Int?> {
 
 // Returns the trials that are positions. None is, if a whole line or circle fits too, or if some
 // choice of what to leave out only has fits that run off. Beside a bounded fit, one that runs off
-// is kept, so that the other can't pass for unique.
+// is kept, so that the other can't pass for unique. `trials` has the best first.
 fn pin_down(observations: [Observation], trials: [Trial]) -> List<Candidate> {
   claim result.all(
     found => trials.any(
@@ -237,7 +237,8 @@ fn pin_down(observations: [Observation], trials: [Trial]) -> List<Candidate> {
     used = without(observations, left_out)
     if is_at_infinity(used, fit) { continue }
     if measure_one_thing(without_idle(used)) { return [] }
-    if is_dependent(used, fit, judging_sigmas) { return [] }
+    best = trials.first_where(other => other.left_out == left_out) else panic("this trial is one")
+    if is_dependent(used, fit, best.fit, judging_sigmas) { return [] }
     if not runs_off(used, fit, judging_sigmas) { bounded_choices.push(left_out) }
     ellipse = error_ellipse(used, fit, judging_sigmas) else return []
     candidates.push(Candidate { fit, ellipse, left_out })

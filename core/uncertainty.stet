@@ -9,7 +9,7 @@ import ./observation {
 }
 import ./offset { Offset, Offsets }
 import ./plane { Point, Vector, bearing, distance, heading, shortest_turn }
-import ./valley { Arm, arms, is_whole_curve }
+import ./valley { Arm, arms, is_patch, is_whole_curve }
 
 // `bearing` is that of the major axis, in degrees from 0 up to 180.
 pub data Ellipse { center: Point, semi_major: F64, semi_minor: F64, bearing: F64 }
@@ -146,15 +146,21 @@ fn drift_along_valley(observations: [Observation], fit: Fit, offset: Offset, sig
   widest
 }
 
-// Whether a whole curve fits, as far as the errors can tell.
-pub fn is_dependent(observations: [Observation], fit: Fit, sigmas: F64) -> Bool {
+// Whether a whole curve fits, as far as the errors can tell. `best` is the best fit to the same
+// observations.
+pub fn is_dependent(observations: [Observation], fit: Fit, best: Fit, sigmas: F64) -> Bool {
   if observations.all(given => given.instrument is none) {
     return describe_one_curve(observations, fit, sigmas)
   }
 
   known = observations.filter(given => given.unknown_offset() is none)
   if not are_alike(known, fit, sigmas) { return false }
-  known.size == without_idle(observations).size or is_whole_curve(observations, fit, sigmas)
+  if known.size == without_idle(observations).size { return true }
+
+  // A valley that fits plainly worse than a patch is only another position.
+  is_plainly_worse = fit.chi_square > best.chi_square + sigmas.powi(2)
+  if is_plainly_worse and is_patch(observations, best, sigmas) { return false }
+  is_whole_curve(observations, fit, sigmas)
 }
 
 // Whether observations with no unknown offset describe one line or circle. Two readings of one

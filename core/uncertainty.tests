@@ -15,7 +15,8 @@ fn standard_ellipse(observations: [Observation], start: Point) -> Ellipse {
 
 fn are_dependent(quantities: [Quantity], position: Point) -> Bool {
   observations = quantities.map(quantity => exact(quantity, position))
-  is_dependent(observations, fit_near(observations, position), 2.0)
+  fit = fit_near(observations, position)
+  is_dependent(observations, fit, fit, 2.0)
 }
 
 test "a range and a bearing to one landmark give the textbook ellipse" {

@@ -8,6 +8,10 @@ import ./plane { Point, distance }
 // Most arms take under twenty steps. One that goes round in a loop would never finish.
 const most_steps = 200
 
+// The longest patch spans its landmarks, and is at most this many times as long as it's wide.
+// One that's half that long may be twice as thin, and so on.
+const thinnest_patch = 4.0
+
 // One half of a valley. `floor` leads from the fit to where chi-square has risen by the square of
 // the region's radius in sigmas.
 pub data Arm {
@@ -25,6 +29,8 @@ pub fn arms(observations: [Observation], fit: Fit, sigmas: F64) -> List<Arm> {
 // Whether a fit's region holds the whole of the curve that it's on. Where an offset is unknown,
 // such a curve only ends at a landmark or at infinity.
 pub fn is_whole_curve(observations: [Observation], fit: Fit, sigmas: F64) -> Bool {
+  if is_patch(observations, fit, sigmas) { return false }
+
   valley = arms(observations, fit, sigmas)
   length = min(valley[0].length + valley[1].length, scene_span(observations))
   active = without_idle(observations)
@@ -37,7 +43,7 @@ pub fn is_whole_curve(observations: [Observation], fit: Fit, sigmas: F64) -> Boo
 
   ends = valley
     .filter(arm => not arm.is_endless)
-    .map(arm => landmark_near(landmarks, arm.floor[arm.floor.size - 1], tolerance))
+    .map(arm => landmark_near(landmarks, arm.end(), tolerance))
   if ends.has(none) { return false }
 
   // A curve may double back round a second landmark, but a blot on one landmark isn't a curve.
@@ -45,6 +51,37 @@ pub fn is_whole_curve(observations: [Observation], fit: Fit, sigmas: F64) -> Boo
     or valley
       .flat_map(arm => arm.floor)
       .any(place => landmark_near(landmarks, place, tolerance) is some(other) and other != ends[0])
+}
+
+// Whether a fit's region is too short and wide to be a curve. Among close landmarks, even such a
+// patch ends near two of them.
+pub fn is_patch(observations: [Observation], fit: Fit, sigmas: F64) -> Bool {
+  valley = arms(observations, fit, sigmas)
+  if valley.any(arm => arm.is_endless) { return false }
+
+  // It's measured in the middle, since any region is thin beside a sighted landmark.
+  (start, end) = (valley[0].end().position, valley[1].end().position)
+  floor = valley.flat_map(arm => arm.floor)
+  middle = floor.max_by(
+    place => min(distance(place.position, start), distance(place.position, end))
+  ) else panic("an arm starts at its fit")
+  extent = farthest(floor.map(place => place.position), middle.position)
+  spread = landmark_spread(observations)
+
+  // A floor that's level is a curve, however soon landmarks cut it short.
+  half_length = max(extent, sigmas / middle.shallow.stiffness.sqrt())
+  half_width = sigmas / middle.steep.stiffness.sqrt()
+  extent < spread and half_length / half_width < thinnest_patch * spread / half_length
+}
+
+// Returns how far the instruments' landmarks reach from their center.
+fn landmark_spread(observations: [Observation]) -> F64 {
+  readings = without_idle(observations).filter(given => given.instrument is not none)
+  farthest(every_landmark(readings), scene_center(readings))
+}
+
+fn farthest(points: [Point], from: Point) -> F64 {
+  points.map(point => distance(from, point)).max() else panic("there's a point")
 }
 
 fn landmark_near(landmarks: [Point], place: Fit, tolerance: F64) -> Point? {
@@ -56,6 +93,8 @@ fn landmark_near(landmarks: [Point], place: Fit, tolerance: F64) -> Point? {
 fn every_landmark(observations: [Observation]) -> List<Point> {
   observations.flat_map(given => [given.quantity.landmarks().0, given.quantity.landmarks().1])
 }
+
+fn Arm.end(self) -> Fit { @floor[@floor.size - 1] }
 
 fn Arm.of(observations: [Observation], fit: Fit, side: F64, sigmas: F64) -> Arm {
   span = scene_span(observations)

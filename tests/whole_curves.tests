@@ -167,3 +167,17 @@ test "readings that only fit a patch among their landmarks have a position" {
 
   expect confined >= rounds / 2
 }
+
+test "a short curve is still a curve, if all of it fits equally well" {
+  posts = [point(0.0, 1.0), point(0.0, -1.0), point(0.0, 100.0)]
+  sightings = readings(posts.map(post => Quantity.bearing_to(post)), origin, each(0.1, 5.0))
+  expect solve(sightings).verdict is :underdetermined
+}
+
+test "an endless valley that fits plainly worse than a patch is only another position" {
+  distances = [5.2, 2.7, 3.5, 4.1, 1.7, 2.0, 3.0, 1.9, 3.0]
+  var observations = readings(grid(3, 3).map(beacon => Quantity.range(beacon)), origin, 1.0)
+  for index, distance in distances { observations[index].value = distance }
+  :ambiguous(fixes) = solve(observations).verdict else panic("expected two positions")
+  expect fixes is [near, far] and near.ellipse.semi_major < 1.5 and far.ellipse.semi_major > 1000.0
+}
