@@ -246,3 +246,15 @@ test "an unknown offset leaves the circle through the landmarks underdetermined"
   if each<Int?>(none, 0, 1, 2) is some(index) { _ = readings.remove(index) }
   expect solve(readings).verdict is :underdetermined
 }
+
+// These were taken at the origin with no offset, but the best fit is beside the nearest beacon.
+test "an offset's sigma grows with an ellipse that was lengthened" {
+  rows = each<List<(F64, F64, F64)>>(
+    [(94.0, 18.0, 96.4), (105.0, 27.0, 107.6), (197.0, 2.0, 196.9)],
+    [(-233.0, -70.0, 243.5), (-243.0, -71.0, 252.8), (-106.0, 18.0, 107.3), (-94.0, 11.0, 96.3)],
+  )
+
+  fix = only_fix(ranges(instrument(1, none), 1.0, rows))
+  expect fix.ellipse.contains(origin) and fix.left_out is none
+  expect fix.offsets[0].amount.abs() <= 3.0 * fix.offsets[0].sigma
+}
