@@ -3,7 +3,7 @@
 import random
 import ../core/plane { heading, shortest_turn }
 import ../core/scenes {
-  Scene, Tool, instrument_scene, observed, random_point, random_scene, true_residual,
+  Scene, Tool, exact, instrument_scene, observed, random_point, random_scene, true_residual,
 }
 import ../locate { Fix, Observation, Offset, Options, Point, instrument, solve }
 
@@ -89,6 +89,34 @@ test "a receiver's ellipse holds the true position from outside its beacons" {
   }
 
   expect located >= 300 and held * 100 >= located * 90
+}
+
+// Normal errors alone would put about 1 in 400 beyond three sigmas.
+test "where an ellipse holds the true position, the true offset is within three sigmas" {
+  set_time_limit(120s)
+  (tool, rounds) = each((Tool.receiver, 200), (Tool.compass, 100), (Tool.sextant, 50))
+  var rng = random.new(1), held = 0, missed = 0
+  for round in 0..rounds {
+    truth = heading(360.0 * rng.float()) * (100.0 + 300.0 * rng.float())
+    own = instrument(1, if round % 3 == 0 { 100.0 } else { none })
+    offset = 30.0 * rng.normal()
+    observations = List.filled_by(3, index => {
+      var given = exact(tool.quantity(edit rng), truth, 1.0)
+      given.value += rng.normal()
+      if index == 0 and round % 4 == 0 { return given }
+      Observation { ..given, value: given.value + offset, instrument: own }
+    })
+
+    for fix in solve(observations).verdict.fixes().filter(found => found.ellipse.contains(truth)) {
+      held += 1
+      error = fix.offsets[0].amount - offset
+      size = (if tool is :receiver { error } else { shortest_turn(error) }).abs()
+      if size > 3.0 * fix.offsets[0].sigma { missed += 1 }
+    }
+  }
+
+  expect held >= rounds * 3 / 4
+  expect missed <= 1
 }
 
 fn is_same_fix(a: Fix, b: Fix) -> Bool {
