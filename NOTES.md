@@ -18,6 +18,7 @@ Each of these covers readings that were made with an instrument too.
 13. A rate of 0 is the same as none, and plays no part in my report.
 14. If all of my readings pass the test at the place where I am, none is rejected or left out, and I'm told of no conflict, however I mix rough and precise ones.
 15. Readings that confine me to a small patch aren't `underdetermined` because of an offset, whether it has a sigma or is wholly unknown.
+16. When a fix's ellipse holds me, my instrument's true offset is nearly always within three of the sigmas that it reports.
 
 ## Other rules
 - An angle is measured at the unknown point, as with a sextant. One that's turned at a landmark can be given as a bearing from it.
@@ -50,4 +51,5 @@ Each of these covers readings that were made with an instrument too.
 - A region is a patch, and not a curve, if it's smaller than the instruments' field of landmarks, and isn't thin. One as long as that field may be four times as long as it's wide, one half that long eight times, and so on. A curve that's over 5.99 worse than such a patch, in chi-square, is only another position.
 - An offset's sigma counts, however wide it is. It blurs how that instrument's readings cross others, but not how they cross each other.
 - With instruments, an ellipse is lengthened where its region is over 1.5 times as long on one side. If the region has no far end, that's some 700 times the scene's span or the fix's distance. It's shortened where the region is plainly shorter, and an offset's sigma then comes from how far the offset changes along that region.
+- An offset's sigma is at least a third of the most that the offset changes in the fix's 95% region, or in the parts of its 95% ellipse that are within 25 of its chi-square. But it's never more than the `offset_sigma` that was given.
 - If the position is exactly on the landmark of a lone sighting, its wholly unknown offset has a sigma of 180°.

@@ -269,6 +269,7 @@ fn Fix.of(observations: [Observation], candidate: judge.Candidate, confidence: P
   fit = candidate.fit
   used = judge.without(observations, candidate.left_out)
   offsets = Offsets.at(used, fit.position)
+  sigmas_by_id = candidate.sigmas_by_id(used)
   Fix {
     position: fit.position,
     ellipse: candidate.ellipse_at(observations, confidence),
@@ -279,22 +280,13 @@ fn Fix.of(observations: [Observation], candidate: judge.Candidate, confidence: P
     left_out: candidate.left_out,
     chi_square: fit.chi_square,
     offsets: observation.instruments(observations)
-      .map(tool => Offset.of(tool, offsets, candidate, used)),
+      .map(tool => Offset.of(tool, offsets, sigmas_by_id)),
   }
 }
 
-fn Offset.of(
-  tool: Instrument,
-  offsets: Offsets,
-  candidate: judge.Candidate,
-  used: [Observation],
-) -> Offset {
+fn Offset.of(tool: Instrument, offsets: Offsets, sigmas_by_id: Map<Int, F64>) -> Offset {
   if offsets.by_id.get(tool.id) is some(fitted) {
-    return Offset {
-      instrument: tool,
-      amount: fitted.amount(),
-      sigma: candidate.sigma_of(fitted, used),
-    }
+    return Offset { instrument: tool, amount: fitted.amount(), sigma: sigmas_by_id[tool.id] }
   }
 
   // Its only reading was left out.

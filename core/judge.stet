@@ -3,11 +3,10 @@
 import ./chi_square { rise_at_confidence, tail_probability }
 import ./fit { Fit, misfit }
 import ./observation { Observation, without_idle }
-import ./offset { Offset }
 import ./plane { Point }
 import ./search { best_fits, best_fits_from, on_any_panel, separation, usual_panel_size }
 import ./uncertainty {
-  Ellipse, error_ellipse, horizon, is_at_infinity, is_dependent, offset_sigma, runs_off,
+  Ellipse, error_ellipse, horizon, is_at_infinity, is_dependent, offset_sigmas, runs_off,
 }
 
 // Fits are judged by their 95% regions, whatever size of ellipse the caller wants drawn. This is
@@ -34,9 +33,10 @@ pub fn Candidate.ellipse_at(self, observations: [Observation], confidence: F64) 
   error_ellipse(used, @fit, sigmas) else horizon(used, @fit, sigmas)
 }
 
-// Returns the standard deviation of an offset that was fitted here, to the observations in `used`.
-pub fn Candidate.sigma_of(self, offset: Offset, used: [Observation]) -> F64 {
-  offset_sigma(used, @fit, offset, @ellipse, judging_sigmas)
+// Returns the standard deviation of each offset that was fitted here, to the observations in
+// `used`.
+pub fn Candidate.sigmas_by_id(self, used: [Observation]) -> Map<Int, F64> {
+  offset_sigmas(used, @fit, @ellipse, judging_sigmas)
 }
 
 // A fit that hasn't yet been found to be a position.

@@ -126,6 +126,21 @@ pub fn Offsets.gradient(self, given: Observation) -> Vector {
   offset.residual_gradient(given, @position)
 }
 
+// Returns the most that each offset changes, by its instrument's id, if it's fitted to the same
+// observations at one of these other places.
+pub fn Offsets.drifts(self, observations: [Observation], places: [Point]) -> Map<Int, F64> {
+  var widest = Map.of(@by_id.keys(), id => (id, 0.0))
+  for place in places {
+    for id, there in Offsets.at(observations, place).by_id {
+      change = there.amount() - @by_id[id].amount()
+      widest[id] =
+        max(widest[id], (if there.is_turn { shortest_turn(change) } else { change }).abs())
+    }
+  }
+
+  widest
+}
+
 fn Offsets.of(self, given: Observation) -> read Offset? { @by_id.get(try given.instrument?.id) }
 
 // Returns the offset as a length, or in degrees from -180 to 180.

@@ -7,8 +7,8 @@ import ./locus { Locus }
 import ./observation {
   Observation, has_active_instrument, scene_center, scene_span, smallest_length, without_idle,
 }
-import ./offset { Offset, Offsets }
-import ./plane { Point, Vector, bearing, distance, heading, shortest_turn }
+import ./offset { Offsets }
+import ./plane { Point, Vector, bearing, distance, heading }
 import ./valley { Arm, arms, is_patch, is_whole_curve }
 
 // `bearing` is that of the major axis, in degrees from 0 up to 180.
@@ -109,41 +109,52 @@ fn half_length(observations: [Observation], fit: Fit, bend: Spread, sigmas: F64)
   linear_length
 }
 
-// Returns the standard deviation of one of a fit's offsets, allowing for the doubt in the position.
-// `ellipse` is the fit's own.
-pub fn offset_sigma(
+// Returns the standard deviation of each of a fit's offsets, by its instrument's id, allowing for
+// the doubt in the position. `ellipse` is the fit's own.
+pub fn offset_sigmas(
   observations: [Observation],
   fit: Fit,
-  offset: Offset,
   ellipse: Ellipse,
   sigmas: F64,
-) -> F64 {
-  // On its own landmark, a lone sighting could read anything.
-  slope = offset.gradient()
-  if not slope.is_finite() { return 180.0 }
+) -> Map<Int, F64> {
+  offsets = Offsets.at(observations, fit.position)
+  if offsets.by_id.is_empty() { return Map() }
 
-  across = slope.dot(fit.steep.direction) / fit.steep.stiffness.sqrt()
-  along = if ellipse.semi_major < sigmas / fit.shallow.stiffness.sqrt() {
-    // The ellipse was cut short, as where curves only touch, so the slope can't be trusted.
-    drift_along_valley(observations, fit, offset, sigmas) / sigmas
-  } else {
-    slope.dot(fit.shallow.direction) / fit.shallow.stiffness.sqrt()
-  }
+  floor = arms(observations, fit, sigmas).flat_map(arm => arm.floor.map(place => place.position))
+  valley_drifts = offsets.drifts(observations, floor)
+  ellipse_drifts = offsets.drifts(observations, plausible_places(observations, fit, ellipse))
+  Map.of_pairs(offsets.by_id.map((id, offset) => {
+    // On its own landmark, a lone sighting could read anything.
+    slope = offset.gradient()
+    if not slope.is_finite() { return (id, 180.0) }
 
-  sigma = (1.0 / offset.weight.sqrt()).hypot(across).hypot(along)
-  min(sigma, offset.instrument.offset_sigma else sigma)
+    across = slope.dot(fit.steep.direction) / fit.steep.stiffness.sqrt()
+    along = if ellipse.semi_major < sigmas / fit.shallow.stiffness.sqrt() {
+      // The ellipse was cut short, as where curves only touch, so the slope can't be trusted.
+      valley_drifts[id] / sigmas
+    } else {
+      slope.dot(fit.shallow.direction) / fit.shallow.stiffness.sqrt()
+    }
+
+    // An offset may change far faster elsewhere than at the fit, and three sigmas have to cover
+    // that.
+    least = max(valley_drifts[id], ellipse_drifts[id]) / 3.0
+    sigma = max((1.0 / offset.weight.sqrt()).hypot(across).hypot(along), least)
+    (id, min(sigma, offset.instrument.offset_sigma else sigma))
+  }))
 }
 
-// Returns the most that an offset changes within a fit's confidence region.
-fn drift_along_valley(observations: [Observation], fit: Fit, offset: Offset, sigmas: F64) -> F64 {
-  var widest = 0.0
-  for place in arms(observations, fit, sigmas).flat_map(arm => arm.floor) {
-    there = Offsets.at(observations, place.position).by_id[offset.instrument.id]
-    change = there.amount() - offset.amount()
-    widest = max(widest, (if offset.is_turn { shortest_turn(change) } else { change }).abs())
-  }
-
-  widest
+// Returns places all over an ellipse, except those that the observations rule out by five sigmas,
+// such as any that are behind a sighted landmark.
+fn plausible_places(observations: [Observation], fit: Fit, ellipse: Ellipse) -> List<Point> {
+  major = heading(ellipse.bearing) * ellipse.semi_major
+  minor = heading(ellipse.bearing + 90.0) * ellipse.semi_minor
+  List
+    .filled_by(12, hour => heading(30.0 * F64(hour)))
+    .flat_map(
+      way => [0.5, 1.0].map(share => ellipse.center + (major * way.y + minor * way.x) * share)
+    )
+    .filter(place => chi_square_at(observations, place) <= fit.chi_square + 25.0)
 }
 
 // Whether a whole curve fits, as far as the errors can tell. `best` is the best fit to the same

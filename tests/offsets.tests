@@ -258,3 +258,9 @@ test "an offset's sigma grows with an ellipse that was lengthened" {
   expect fix.ellipse.contains(origin) and fix.left_out is none
   expect fix.offsets[0].amount.abs() <= 3.0 * fix.offsets[0].sigma
 }
+
+test "an offset's sigma stays small where an ellipse only reaches behind a sighted landmark" {
+  rows = [(0.0, 1.0, 4.0), (0.0, -100.0, 184.0), (100.0, 0.0, 94.0), (-100.0, 0.0, 274.0)]
+  fix = only_fix(bearings(instrument(1, none), rows))
+  expect fix.ellipse.contains(point(0.0, 2.0)) and 0.5 < fix.offsets[0].sigma < 0.6
+}
