@@ -181,3 +181,20 @@ test "an endless valley that fits plainly worse than a patch is only another pos
   :ambiguous(fixes) = solve(observations).verdict else panic("expected two positions")
   expect fixes is [near, far] and near.ellipse.semi_major < 1.5 and far.ellipse.semi_major > 1000.0
 }
+
+// These were taken at the origin, and settle their compass's offset by themselves.
+fn north_and_south(offset_sigma: F64?) -> List<Observation> {
+  [bearing_to(point(0.0, 100.0), 0.0, 0.1), bearing_to(point(0.0, -100.0), 180.0, 0.1)].map(
+    sighting => sighting.made_with(instrument(1, offset_sigma))
+  )
+}
+
+test "an offset's sigma doesn't blur a crossing if the readings settle that offset" {
+  line = north_and_south(each<F64?>(none, 1.0, 2.0, 5.0, 20.0))
+  expect solve(line).verdict is :underdetermined
+
+  report = solve(line + [bearing_to(point(20.0, 100.0), 11.31, 0.1)])
+  :unique(fix) = report.verdict else panic("expected one position")
+  expect are_at([fix.position], [origin], 0.01) and report.rejected.is_empty()
+  expect fix.ellipse.semi_major.round_to(2) == 2.69 and fix.ellipse.semi_minor.round_to(2) == 0.25
+}
