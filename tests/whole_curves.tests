@@ -198,3 +198,37 @@ test "an offset's sigma doesn't blur a crossing if the readings settle that offs
   expect are_at([fix.position], [origin], 0.01) and report.rejected.is_empty()
   expect fix.ellipse.semi_major.round_to(2) == 2.69 and fix.ellipse.semi_minor.round_to(2) == 0.25
 }
+
+// Returns two quantities that would describe one curve through `truth`, if there were no offset.
+fn along_one_curve(edit rng: Rng, tool: Tool, truth: Point) -> List<Quantity> {
+  (landmark, other) = (random_point(edit rng), random_point(edit rng))
+  match tool {
+    :receiver => [:range(landmark), :range(landmark + other * 1e-4)]
+    :compass => {
+      in_line = truth + (landmark - truth) * (4.0 * rng.float() - 2.0)
+      [:bearing_to(landmark), :bearing_to(in_line)]
+    }
+    :sextant => [:angle(landmark, other), :angle(other, landmark)]
+  }
+}
+
+test "giving an offset a sigma that its readings agree with never takes the position away" {
+  set_time_limit(120s)
+  var rng = random.new(1), compared = 0
+  for round in 0..60 {
+    truth = random_point(edit rng)
+    own = readings(along_one_curve(edit rng, Tool.all[round % 3], truth), truth, 0.1)
+    other_tool = Tool.all[rng.below(3)]
+    var crossing = exact(other_tool.quantity(edit rng), truth)
+    if rng.chance(0.3) { crossing.instrument = instrument(2, 0.5) }
+    if solve(own + [crossing]).verdict is :underdetermined { continue }
+
+    compared += 1
+    for offset_sigma in [1.0, 20.0, 1000.0] {
+      better_known = own.map(reading => reading.made_with(instrument(1, offset_sigma)))
+      expect is_found_at(better_known + [crossing], truth)
+    }
+  }
+
+  expect compared >= 30
+}
