@@ -2,10 +2,11 @@
 //
 // Throughout, `sigmas` is the radius of the confidence region, in standard deviations.
 
-import ./fit { Fit, chi_square_at }
+import ./fit { Fit, chi_square_at, refine }
 import ./locus { Locus }
 import ./observation {
-  Observation, has_active_instrument, scene_center, scene_span, smallest_length, without_idle,
+  Instrument, Observation, has_active_instrument, scene_center, scene_span, smallest_length,
+  without_idle,
 }
 import ./offset { Offsets }
 import ./plane { Point, Vector, bearing, distance, heading }
@@ -120,7 +121,7 @@ pub fn offset_sigmas(
   offsets = Offsets.at(observations, fit.position)
   if offsets.by_id.is_empty() { return Map() }
 
-  floor = arms(observations, fit, sigmas).flat_map(arm => arm.floor.map(place => place.position))
+  floor = arms(observations, fit, sigmas).flat_map(arm => arm.places())
   valley_drifts = offsets.drifts(observations, floor)
   ellipse_drifts = offsets.drifts(observations, plausible_places(observations, fit, ellipse))
   Map.of_pairs(offsets.by_id.map((id, offset) => {
@@ -166,12 +167,52 @@ pub fn is_dependent(observations: [Observation], fit: Fit, best: Fit, sigmas: F6
 
   known = observations.filter(given => given.unknown_offset() is none)
   if not are_alike(known, fit, sigmas) { return false }
-  if known.size == without_idle(observations).size { return true }
+
+  // That takes an offset to be as doubtful as its sigma, but its own readings may say more.
+  active = without_idle(observations)
+  tools = self_checking_instruments(active)
+  if tools.is_empty() { return true }
 
   // A valley that fits plainly worse than a patch is only another position.
   is_plainly_worse = fit.chi_square > best.chi_square + sigmas.powi(2)
   if is_plainly_worse and is_patch(observations, best, sigmas) { return false }
+
   is_whole_curve(observations, fit, sigmas)
+    or tools.all(
+      tool => tool.offset_sigma is not none and is_curve_without_sigma(active, tool, fit, sigmas)
+    )
+}
+
+// Whether a whole curve would fit if this instrument's offset were wholly unknown.
+fn is_curve_without_sigma(
+  observations: [Observation],
+  tool: Instrument,
+  fit: Fit,
+  sigmas: F64,
+) -> Bool {
+  unknown = Instrument { ..tool, offset_sigma: none }
+  freed = observations.map(given => if given.instrument == tool {
+    given.made_with(unknown)
+  } else {
+    given
+  })
+
+  refit = refine(freed, fit.position) else panic("a fit is never on a sighted landmark")
+  is_whole_curve(freed, refit, sigmas)
+}
+
+// Returns the instruments that have enough different readings to help fix a position, beside any
+// other observations, even if their offsets are wholly unknown.
+fn self_checking_instruments(observations: [Observation]) -> List<Instrument> {
+  observations.group_by(given => given.instrument?.id).filter_map((_, readings) => {
+    others = unlike_the_first(readings)
+    has_third = readings.size < observations.size or not unlike_the_first(others).is_empty()
+    if not others.is_empty() and has_third { readings[0].instrument } else { none }
+  })
+}
+
+fn unlike_the_first(readings: [Observation]) -> List<Observation> {
+  readings.filter(reading => reading.quantity.landmarks() != readings[0].quantity.landmarks())
 }
 
 // Whether observations with no unknown offset describe one line or circle. Two readings of one
@@ -190,7 +231,7 @@ fn are_alike(known: [Observation], fit: Fit, sigmas: F64) -> Bool {
   describe_one_curve(loosened, fit, sigmas)
     and known
       .group_by(given => given.instrument?.id)
-      .all((id, readings) => id is none or describe_one_curve(readings, fit, sigmas))
+      .all((_, readings) => describe_one_curve(readings, fit, sigmas))
 }
 
 // Whether all the observations describe one line or circle, as far as their errors can tell. That

@@ -26,12 +26,14 @@ pub fn arms(observations: [Observation], fit: Fit, sigmas: F64) -> List<Arm> {
   [1.0, -1.0].map(side => Arm.of(observations, fit, side, sigmas))
 }
 
-// Whether a fit's region holds the whole of the curve that it's on. Where an offset is unknown,
-// such a curve only ends at a landmark or at infinity.
+// Whether a fit's region holds the whole of the curve that it's on. Such a curve is a loop, or
+// only ends at a landmark or at infinity.
 pub fn is_whole_curve(observations: [Observation], fit: Fit, sigmas: F64) -> Bool {
   if is_patch(observations, fit, sigmas) { return false }
 
   valley = arms(observations, fit, sigmas)
+  if valley.any(arm => arm.is_loop_wider_than(2.0 * landmark_spread(observations))) { return true }
+
   length = min(valley[0].length + valley[1].length, scene_span(observations))
   active = without_idle(observations)
   landmarks = every_landmark(active)
@@ -94,7 +96,15 @@ fn every_landmark(observations: [Observation]) -> List<Point> {
   observations.flat_map(given => [given.quantity.landmarks().0, given.quantity.landmarks().1])
 }
 
+pub fn Arm.places(self) -> List<Point> { @floor.map(place => place.position) }
+
 fn Arm.end(self) -> Fit { @floor[@floor.size - 1] }
+
+// An arm that's many times longer than the ground that it covers has been going round and round.
+fn Arm.is_loop_wider_than(self, width: F64) -> Bool {
+  across = farthest(@places(), @floor[0].position)
+  across > width and @length > 5.0 * across
+}
 
 fn Arm.of(observations: [Observation], fit: Fit, side: F64, sigmas: F64) -> Arm {
   span = scene_span(observations)

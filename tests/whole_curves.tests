@@ -232,3 +232,27 @@ test "giving an offset a sigma that its readings agree with never takes the posi
 
   expect compared >= 30
 }
+
+test "a tape's whole circle is underdetermined, whatever is known of an offset that can't cut it" {
+  (truth, receiver) = (point(0.0, -100.0), instrument(1, each<F64?>(none, 1.0, 100.0)))
+  cluster =
+    [origin, point(0.01, 0.0)].map(beacon => exact(:range(beacon), truth).made_with(receiver))
+  expect solve(cluster + [exact(:range(point(0.0, 0.5)), truth)]).verdict is :underdetermined
+}
+
+test "sightings along one line are underdetermined with an offset sigma, unless errors hide it" {
+  set_time_limit(120s)
+  compass = instrument(1, each(1.0, 20.0))
+  var rng = random.new(1), caught = 0
+  for round in 0..30 {
+    sightings = List.filled_by(3 + round % 3, index => {
+      var sighting = exact(Trap.compass_in_line.quantity(edit rng, index), point(0.0, -100.0), 0.2)
+      sighting.value += 0.5 + 0.2 * rng.normal()
+      sighting.made_with(compass)
+    })
+
+    if solve(sightings).verdict is :underdetermined { caught += 1 }
+  }
+
+  expect caught >= 27
+}
