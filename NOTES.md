@@ -51,7 +51,7 @@ Each of these covers readings that were made with an instrument too.
 - A negative rate, or one on a bearing or an angle, is named as the flaw whatever else is wrong with that observation.
 - Readings of a wholly unknown offset that all have the same landmarks say nothing about the position, but can conflict with each other. If they only have two different landmarks, or pairs of them, and there's nothing else, they're underdetermined even if they disagree.
 - With a wholly unknown offset, a whole curve fits if a fit's 95% region follows it to a landmark or to infinity at both ends, or all the way round a loop that's wider than the instruments' field of landmarks. That's underdetermined even if a rough observation crosses it, unless the observations with no such offset are independent by themselves.
-- A region is a patch, and not a curve, if it's smaller than the instruments' field of landmarks, and isn't thin. One as long as that field may be four times as long as it's wide, one half that long eight times, and so on. A curve that's over 5.99 worse than such a patch, in chi-square, is only another position.
+- A region is a patch, and not a curve, if it's under 1.25 times as long as the instruments' field of landmarks, and isn't thin. One as long as that field may be four times as long as it's wide, one half that long eight times, and so on. A curve that's over 5.99 worse than such a patch, in chi-square, is only another position.
 - An offset's sigma counts, however wide it is. It blurs how that instrument's readings cross others, but not how they cross each other. Readings that would leave no whole curve with that offset wholly unknown are only underdetermined if they leave one with its sigma.
 - With instruments, an ellipse is lengthened where its region is over 1.5 times as long on one side. If the region has no far end, that's some 700 times the scene's span or the fix's distance. It's shortened where the region is plainly shorter, and an offset's sigma then comes from how far the offset changes along that region.
 - An offset's sigma is at least a third of the most that the offset changes in the fix's 95% region, or in the parts of its 95% ellipse that are within 25 of its chi-square. But it's never more than the `offset_sigma` that was given.

@@ -8,8 +8,11 @@ import ./plane { Point, distance }
 // Most arms take under twenty steps. One that goes round in a loop would never finish.
 const most_steps = 200
 
-// The longest patch spans its landmarks, and is at most this many times as long as it's wide.
-// One that's half that long may be twice as thin, and so on.
+// A patch is at most this many times as long as its field of landmarks.
+const longest_patch = 1.25
+
+// A patch that's as long as that field is at most this many times as long as it's wide. One that's
+// half that long may be twice as thin, and so on.
 const thinnest_patch = 4.0
 
 // One half of a valley. `floor` leads from the fit to where chi-square has risen by the square of
@@ -73,7 +76,8 @@ pub fn is_patch(observations: [Observation], fit: Fit, sigmas: F64) -> Bool {
   // A floor that's level is a curve, however soon landmarks cut it short.
   half_length = max(extent, sigmas / middle.shallow.stiffness.sqrt())
   half_width = sigmas / middle.steep.stiffness.sqrt()
-  extent < spread and half_length / half_width < thinnest_patch * spread / half_length
+  extent < longest_patch * spread
+    and half_length / half_width < thinnest_patch * spread / half_length
 }
 
 // Returns how far the instruments' landmarks reach from their center.

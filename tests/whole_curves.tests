@@ -174,10 +174,21 @@ test "a short curve is still a curve, if all of it fits equally well" {
   expect solve(sightings).verdict is :underdetermined
 }
 
+fn nine_beacons(distances: [F64; 9]) -> List<Observation> {
+  beacons = grid(3, 3)
+  List.filled_by(
+    9,
+    index => range(beacons[index], distances[index], 1.0).made_with(instrument(1, none)),
+  )
+}
+
+test "a patch may have a tail that reaches outside its beacons" {
+  observations = nine_beacons([3.3, 1.6, 0.6, 1.4, -0.1, 2.2, 4.2, 3.1, 2.6])
+  expect solve(observations).verdict is :unique(fix) and fix.ellipse.semi_major < 4.0
+}
+
 test "an endless valley that fits plainly worse than a patch is only another position" {
-  distances = [5.2, 2.7, 3.5, 4.1, 1.7, 2.0, 3.0, 1.9, 3.0]
-  var observations = readings(grid(3, 3).map(beacon => Quantity.range(beacon)), origin, 1.0)
-  for index, distance in distances { observations[index].value = distance }
+  observations = nine_beacons([5.2, 2.7, 3.5, 4.1, 1.7, 2.0, 3.0, 1.9, 3.0])
   :ambiguous(fixes) = solve(observations).verdict else panic("expected two positions")
   expect fixes is [near, far] and near.ellipse.semi_major < 1.5 and far.ellipse.semi_major > 1000.0
 }
