@@ -2,6 +2,7 @@
 
 ## Open questions
 - **If a whole curve fits with an offset sigma, should a wholly unknown offset lose its position too?** Giving an offset a sigma should never take the position away, but rule 3 outranks that. They clash in a few scenes whose readings are all but dependent, such as three bearings that are nearly in line. With a wholly unknown offset those can narrowly get a position, with a huge ellipse. With a sigma they're underdetermined.
+- **Should a receiver among its beacons get a position if its 95% region runs on to infinity?** That's taken for a whole curve, and not a small patch, so it's underdetermined. With nine beacons 2 m apart and a sigma of 1, it's about 1 sound scene in 10.
 
 ## Rules that must always hold
 Each of these covers readings that were made with an instrument too.
