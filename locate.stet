@@ -106,6 +106,11 @@ pub fn solve(observations: [Observation], options: Options = Options {}) -> Repo
   claim fails == any index in 0..observations.size { flaw_at(observations, index) is not none }
   claim if fails InvalidObservation { index, flaw } { flaw_at(observations, index) == flaw }
 
+  // Every expected error that's accepted is within its limits.
+  claim if succeeds {
+    observations.all(given => observation.has_sound_error(given))
+  }
+
   // Every observation is listed exactly once, and nothing else is.
   claim if succeeds {
     every index in 0..observations.size { result.used.has(index) != result.rejected.has(index) }
@@ -190,12 +195,20 @@ pub fn solve(observations: [Observation], options: Options = Options {}) -> Repo
 fn refuse_flaws(observations: [Observation]) fails InvalidObservation {
   claim fails == any index in 0..observations.size { flaw_at(observations, index) is not none }
   claim if fails InvalidObservation { index, flaw } { flaw_at(observations, index) == flaw }
+  claim if succeeds {
+    observations.all(given => observation.has_sound_error(given))
+  }
 
   var first_readings = Map<Int, Observation>()
   for index, given in observations {
     invariant every earlier in 0..index { flaw_at(observations, earlier) is none }
     invariant every id: Int {
       identical(first_readings.get(id), first_reading(observations[..index], id))
+    }
+
+    invariant every earlier in 0..index { observation.has_sound_error(observations[earlier]) }
+    invariant every id: Int {
+      (first_readings.get(id)?.instrument?.offset_sigma else 0.0) >= 0.0
     }
 
     first = if given.instrument is some(tool) { first_readings.get(tool.id) } else { none }

@@ -67,6 +67,13 @@ pub spec fn worked_by_hand(observations: [Observation]) -> [Observation] {
   })
 }
 
+// Whether a rate leaves an observation counting for no more than its sigma says, and 0 changes
+// nothing.
+pub spec fn has_sound_error(given: Observation) -> Bool {
+  given.sigma <= given.expected_error() <= 1e30
+    and (given.rate != 0.0 or identical(given.expected_error(), given.sigma))
+}
+
 pub table Flaw      | description: Str {
   out_of_range      | "has a number that isn't finite, or is beyond 1e30"
   negative_distance | "has a negative distance"
@@ -138,14 +145,9 @@ pub fn Observation.flaw_after(self, first: Observation?) -> Flaw? {
     tool.offset_sigma is not none or (@rate == 0.0 and earlier.rate == 0.0)
   }
 
-  // A rate never makes an observation count for more than its sigma says, and 0 changes nothing. A
-  // first reading's offset sigma is positive, as claimed above.
-  claim if result is none { @expected_error() <= 1e30 }
   claim if result is none and (first?.instrument?.offset_sigma else 0.0) >= 0.0 {
-    @sigma <= @expected_error()
+    has_sound_error(self)
   }
-
-  claim if result is none and @rate == 0.0 { identical(@expected_error(), @sigma) }
 
   if @flaw() is some(flaw) { return flaw }
   if @instrument_flaw(first) is some(flaw) { return flaw }
