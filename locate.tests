@@ -1,6 +1,4 @@
-import ./core/scenes { are_at, exact, one_of_each_kind }
-
-const origin = Point { x: 0.0, y: 0.0 }
+import ./core/scenes { are_at, exact, one_of_each_kind, origin }
 
 fn positions(report: Report) -> List<Point> { report.verdict.fixes().map(fix => fix.position) }
 

@@ -1,16 +1,10 @@
 import ./observation { Instrument }
 import ./plane { distance }
-import ./scenes { at, exact, observed, one_of_each_kind, true_value }
-
-const origin = Point { x: 0.0, y: 0.0 }
-
-fn refined(observations: [Observation], start: Point) -> Fit {
-  refine(observations, start) else panic("the start is on a landmark")
-}
+import ./scenes { at, exact, fit_near, observed, one_of_each_kind, origin, true_value }
 
 test "exact observations lead back to where they were made" {
   truth = at(3.0, 4.0)
-  fit = refined(one_of_each_kind().map(quantity => exact(quantity, truth)), at(-2.0, 9.0))
+  fit = fit_near(one_of_each_kind().map(quantity => exact(quantity, truth)), at(-2.0, 9.0))
   expect distance(fit.position, truth) < 1e-7 and fit.chi_square < 1e-12
 }
 
@@ -21,18 +15,18 @@ test "an observation with half the error has four times the weight" {
     observed(:range(origin), 15.0, 2.0),
   ]
 
-  fit = refined(observations, at(7.0, 3.0))
+  fit = fit_near(observations, at(7.0, 3.0))
   expect distance(fit.position, at(11.0, 0.0)) < 1e-6 and fit.chi_square.is_near(5.0, 1e-9)
 }
 
 test "a fit follows a precise circle a long way around to a rough bearing" {
   observations = [observed(:range(origin), 100.0, 1e-6), observed(:bearing_from(origin), 0.0, 10.0)]
-  expect distance(refined(observations, at(60.0, -80.0)).position, at(0.0, 100.0)) < 1e-4
+  expect distance(fit_near(observations, at(60.0, -80.0)).position, at(0.0, 100.0)) < 1e-4
 }
 
 test "circles that just miss are fitted in the gap" {
   observations = [observed(:range(origin), 4.9), observed(:range(at(10.0, 0.0)), 4.9)]
-  expect distance(refined(observations, at(4.0, 2.0)).position, at(5.0, 0.0)) < 1e-5
+  expect distance(fit_near(observations, at(4.0, 2.0)).position, at(5.0, 0.0)) < 1e-5
 }
 
 expect refine([observed(:bearing_to(origin), 0.0)], origin) is none
@@ -44,7 +38,7 @@ test "an offset is fitted along with the position" {
       .made_with(compass)
   })
 
-  fit = refined(readings, at(-2.0, 9.0))
+  fit = fit_near(readings, at(-2.0, 9.0))
   expect distance(fit.position, truth) < 1e-7 and fit.chi_square < 1e-12
 }
 
@@ -56,7 +50,7 @@ test "an offset with a sigma adds to chi-square" {
     observed(:range(origin), 20.0, 3.0).made_with(Instrument { id: 1, offset_sigma: 4.0 }),
   ]
 
-  fit = refined(observations, at(7.0, 3.0))
+  fit = fit_near(observations, at(7.0, 3.0))
   expect distance(fit.position, at(15.0, 0.0)) < 1e-6 and fit.chi_square.is_near(2.0, 1e-9)
   expect chi_square_at(observations, fit.position) == fit.chi_square
 }

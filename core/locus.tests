@@ -1,6 +1,4 @@
-import ./scenes { are_at, at, exact, observed, one_of_each_kind }
-
-const origin = Point { x: 0.0, y: 0.0 }
+import ./scenes { are_at, at, exact, observed, one_of_each_kind, origin }
 
 test "two circles cross at a point and its mirror image" {
   found = crossings(observed(:range(origin), 5.0), observed(:range(at(6.0, 0.0)), 5.0))

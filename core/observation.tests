@@ -1,6 +1,5 @@
-import ./scenes { at, exact, observed, one_of_each_kind }
+import ./scenes { at, exact, observed, one_of_each_kind, origin }
 
-const origin = Point { x: 0.0, y: 0.0 }
 const north = Point { x: 0.0, y: 10.0 }
 const east = Point { x: 10.0, y: 0.0 }
 

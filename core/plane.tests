@@ -1,5 +1,6 @@
+import ./scenes { origin }
+
 test "bearings run clockwise from north" {
-  origin = Point { x: 0.0, y: 0.0 }
   expect bearing(origin, Point { x: 0.0, y: 2.0 }) == 0.0
   expect bearing(origin, Point { x: 2.0, y: 0.0 }) == 90.0
   expect distance(heading(270.0), Point { x: -1.0, y: 0.0 }) < 1e-15

@@ -1,8 +1,11 @@
-// Helpers that the tests share.
+// Helpers that the tests share, to make scenes and to check them by formulas of their own.
 
 import random { Rng }
+import ./fit { Fit, refine }
 import ./observation { Instrument, Observation, Quantity }
 import ./plane { Point }
+
+pub const origin = Point { x: 0.0, y: 0.0 }
 
 pub fn at(x: F64, y: F64) -> Point { Point { x, y } }
 
@@ -13,6 +16,18 @@ pub fn observed(quantity: Quantity, value: F64, sigma: F64 = 0.1) -> Observation
 // Returns what a perfect instrument would read at `position`.
 pub fn exact(quantity: Quantity, position: Point, sigma: F64 = 0.1) -> Observation {
   observed(quantity, true_value(quantity, position), sigma)
+}
+
+// Each row is a landmark's x and y, and what was read. With no instrument, the ranges are plain.
+pub fn ranges(instrument: Instrument?, sigma: F64, rows: [(F64, F64, F64)]) -> List<Observation> {
+  rows.map(((x, y, value)) => Observation { quantity: :range(at(x, y)), value, sigma, instrument })
+}
+
+// The same for bearings to landmarks, which are good to 1°.
+pub fn bearings(instrument: Instrument?, rows: [(F64, F64, F64)]) -> List<Observation> {
+  rows.map(((x, y, value)) => {
+    Observation { quantity: :bearing_to(at(x, y)), value, sigma: 1.0, instrument }
+  })
 }
 
 pub fn one_of_each_kind() -> List<Quantity> {
@@ -42,6 +57,10 @@ fn compass(eye: Point, target: Point) -> F64 {
 pub fn are_at(found: [Point], wanted: [Point], tolerance: F64 = 1e-6) -> Bool {
   found.size == wanted.size
     and wanted.all(point => found.any(other => (other - point).length() <= tolerance))
+}
+
+pub fn fit_near(observations: [Observation], start: Point) -> Fit {
+  refine(observations, start) else panic("the start is on a landmark")
 }
 
 // Noisy observations, and the position that they were made at.

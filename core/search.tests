@@ -1,8 +1,6 @@
 import random
 import ./observation { Instrument }
-import ./scenes { are_at, at, exact, instrument_scene, observed, one_of_each_kind }
-
-const origin = Point { x: 0.0, y: 0.0 }
+import ./scenes { are_at, at, exact, instrument_scene, observed, one_of_each_kind, origin }
 
 fn places(observations: [Observation]) -> List<Point> {
   best_fits(observations, 10.0).map(fit => fit.position)

@@ -1,12 +1,5 @@
-import ./fit { refine }
 import ./observation { Quantity }
-import ./scenes { at, exact, observed }
-
-const origin = Point { x: 0.0, y: 0.0 }
-
-fn fit_near(observations: [Observation], start: Point) -> Fit {
-  refine(observations, start) else panic("the start is on a landmark")
-}
+import ./scenes { at, exact, fit_near, observed, origin }
 
 fn standard_ellipse(observations: [Observation], start: Point) -> Ellipse {
   error_ellipse(observations, fit_near(observations, start), 1.0)

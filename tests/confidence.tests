@@ -2,12 +2,10 @@
 
 import random { Rng }
 import ../core/plane { heading }
-import ../core/scenes { are_at, noisy, random_point, random_scene }
+import ../core/scenes { are_at, noisy, origin, random_point, random_scene }
 import ../locate {
-  Observation, Options, Point, Report, angle, bearing_from, bearing_to, point, range, solve,
+  Observation, Options, Report, angle, bearing_from, bearing_to, point, range, solve,
 }
-
-const origin = Point { x: 0.0, y: 0.0 }
 
 // Returns bearings from both ends of a baseline, each turned off it by this much.
 fn narrow_crossing(degrees: F64) -> List<Observation> {

@@ -4,8 +4,10 @@ import random { Rng }
 import ../core/chi_square { tail_probability }
 import ../core/fit { chi_square_at }
 import ../core/plane { heading }
-import ../core/scenes { Tool, are_at, exact, random_point, true_chi_square }
+import ../core/scenes { Tool, are_at, exact, random_point, ranges, true_chi_square }
 import ../locate { Instrument, Observation, Point, instrument, point, range, solve }
+
+const receiver = instrument(1, none)
 
 test "two tapes keep both mirror images among beacons that can't tell them apart" {
   (north, south) = (point(3.0, 4.0), point(3.0, -4.0))
@@ -60,16 +62,8 @@ test "a receiver keeps both of its positions among beacons that can't tell them 
   var observations =
     List.filled_by(12, index => range(near + heading(5.0 * F64(index)) * 100.0, 100.0, 40.0))
   if each<Int?>(none, each(0..12)) is some(culprit) { observations[culprit].value += 5000.0 }
-  for (x, y, distance) in [(0.0, 0.0, 20.0), (10.0, 0.0, 29.0), (0.0, 10.0, 27.5)] {
-    observations.push(range(point(x, y), distance, 0.02).made_with(instrument(1, none)))
-  }
-
+  observations += ranges(receiver, 0.02, [(0.0, 0.0, 20.0), (10.0, 0.0, 29.0), (0.0, 10.0, 27.5)])
   expect are_at(solve(observations).verdict.fixes().map(fix => fix.position), [far, near], 0.05)
-}
-
-// Each row is a beacon's x and y, and what a precise receiver with an unknown offset read.
-fn received(rows: [(F64, F64, F64)]) -> List<Observation> {
-  rows.map(((x, y, distance)) => range(point(x, y), distance, 0.02).made_with(instrument(1, none)))
 }
 
 fn far_ranges(distances: [F64; 8], sigma: F64) -> List<Observation> {
@@ -87,7 +81,8 @@ fn far_ranges(distances: [F64; 8], sigma: F64) -> List<Observation> {
 }
 
 test "rough, distant beacons don't move a precise receiver far away" {
-  precise_ranges = received([(-10.0, 15.0, 18.03), (-5.0, 5.0, 7.07), (0.0, 20.0, 20.0)])
+  precise_ranges =
+    ranges(receiver, 0.02, [(-10.0, 15.0, 18.03), (-5.0, 5.0, 7.07), (0.0, 20.0, 20.0)])
   rough = far_ranges([930.0, 1040.0, 1130.0, 940.0, 900.0, 1050.0, 880.0, 1000.0], 100.0)
   :unique(fix) = solve(precise_ranges + rough).verdict else panic("expected one position")
   expect are_at([fix.position], [point(0.02, -0.05)], 0.005)
@@ -97,17 +92,22 @@ test "rough, distant beacons don't move a precise receiver far away" {
 test "rough, distant beacons get no sound reading blamed, in either order" {
   (precise_ranges, distances, chi_square) = each(
     (
-      received([(-5.0, 0.0, 5.0), (5.0, 10.0, 11.18), (20.0, -15.0, 25.0)]),
+      ranges(receiver, 0.02, [(-5.0, 0.0, 5.0), (5.0, 10.0, 11.18), (20.0, -15.0, 25.0)]),
       [970.0, 1020.0, 1080.0, 1030.0, 1060.0, 1040.0, 970.0, 1000.0],
       5.88,
     ),
     (
-      received([(-5.0, -5.0, 7.07), (5.0, -5.0, 7.07), (10.0, 0.0, 10.0)]),
+      ranges(receiver, 0.02, [(-5.0, -5.0, 7.07), (5.0, -5.0, 7.07), (10.0, 0.0, 10.0)]),
       [980.0, 1040.0, 970.0, 1020.0, 990.0, 970.0, 920.0, 980.0],
       4.44,
     ),
     (
-      received([(0.0, -5.0, 5.0), (0.0, 10.0, 10.0), (15.0, 20.0, 25.0), (20.0, -5.0, 20.62)]),
+      ranges(receiver, 0.02, [
+        (0.0, -5.0, 5.0),
+        (0.0, 10.0, 10.0),
+        (15.0, 20.0, 25.0),
+        (20.0, -5.0, 20.62),
+      ]),
       [920.0, 1020.0, 1060.0, 1040.0, 960.0, 1060.0, 940.0, 950.0],
       9.33,
     ),

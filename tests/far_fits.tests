@@ -2,10 +2,8 @@
 
 import random
 import ../core/plane { heading }
-import ../core/scenes { are_at, exact, random_point }
+import ../core/scenes { are_at, exact, origin, random_point }
 import ../locate { Observation, Point, angle, bearing_from, point, solve }
-
-const origin = Point { x: 0.0, y: 0.0 }
 
 fn is_only_at(observations: [Observation], wanted: Point) -> Bool {
   solve(observations).verdict is :unique(fix) and are_at([fix.position], [wanted])

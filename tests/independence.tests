@@ -2,12 +2,10 @@
 
 import random
 import ../core/plane { heading }
-import ../core/scenes { are_at, exact, random_point, true_chi_square }
+import ../core/scenes { are_at, exact, origin, random_point, true_chi_square }
 import ../locate {
   Observation, Options, Point, angle, bearing_from, bearing_to, point, range, solve,
 }
-
-const origin = Point { x: 0.0, y: 0.0 }
 
 fn is_underdetermined(observations: [Observation], options: Options = Options {}) -> Bool {
   solve(observations, options).verdict is :underdetermined

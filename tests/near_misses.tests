@@ -2,10 +2,8 @@
 
 import random
 import ../core/plane { heading }
-import ../core/scenes { exact, true_chi_square }
-import ../locate { Point, angle, point, range, solve }
-
-const origin = Point { x: 0.0, y: 0.0 }
+import ../core/scenes { exact, origin, true_chi_square }
+import ../locate { angle, point, range, solve }
 
 test "an arc that runs along a tape's circle is underdetermined, though its ends are off it" {
   observations = [

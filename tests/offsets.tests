@@ -1,12 +1,10 @@
 // Worked cases of instruments that have offsets.
 
-import ../core/scenes { are_at }
+import ../core/scenes { are_at, bearings, origin, ranges }
 import ../locate {
-  Fix, Instrument, Observation, Offset, Options, Point, angle, bearing_from, bearing_to, instrument,
-  point, range, solve,
+  Fix, Instrument, Observation, Offset, Options, angle, bearing_from, bearing_to, instrument, point,
+  range, solve,
 }
-
-const origin = Point { x: 0.0, y: 0.0 }
 
 fn only_fix(observations: [Observation], options: Options = Options {}) -> Fix {
   :unique(fix) = solve(observations, options).verdict else panic("expected one position")
@@ -25,18 +23,6 @@ fn is_about(offset: Offset, amount: F64, sigma: F64) -> Bool {
 fn has_axes(fix: Fix, semi_major: F64, semi_minor: F64, widening: F64) -> Bool {
   (fix.ellipse.semi_major / semi_major).is_near(1.0, 3e-3)
     and 0.997 <= fix.ellipse.semi_minor / semi_minor <= 1.003 + widening
-}
-
-// Each row is a landmark's x and y, and what was read.
-fn bearings(compass: Instrument?, rows: [(F64, F64, F64)]) -> List<Observation> {
-  rows.map(((x, y, degrees)) => Observation {
-    ..bearing_to(point(x, y), degrees, 1.0),
-    instrument: compass,
-  })
-}
-
-fn ranges(receiver: Instrument, sigma: F64, rows: [(F64, F64, F64)]) -> List<Observation> {
-  rows.map(((x, y, distance)) => range(point(x, y), distance, sigma).made_with(receiver))
 }
 
 // These were taken at the origin.

@@ -2,7 +2,7 @@
 
 import random { Rng }
 import ../core/scenes {
-  Scene, are_at, grid_scene, noisy, random_point, random_scene, true_chi_square, true_residual,
+  are_at, grid_scene, noisy, random_point, random_scene, true_chi_square, true_residual,
 }
 import ../core/search { best_fits }
 import ../locate { Observation, Point, Quantity, Report, point, solve }

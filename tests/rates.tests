@@ -1,12 +1,11 @@
 // Ranges whose expected errors grow with their lengths.
 
-import ../core/scenes { are_at }
+import ../core/scenes { are_at, origin, ranges }
 import ../locate {
   Fix, Flaw, InvalidObservation, Observation, Point, angle, bearing_from, bearing_to, instrument,
   point, range, solve,
 }
 
-const origin = Point { x: 0.0, y: 0.0 }
 const north = Point { x: 0.0, y: 100.0 }
 
 // Returns the reason that an observation is refused after one sound range, if it is.
@@ -88,21 +87,16 @@ fn axes(fix: Fix, places: Int) -> (F64, F64) {
   (fix.ellipse.semi_major.round_to(places), fix.ellipse.semi_minor.round_to(places))
 }
 
-fn rated(ranges: [Observation], rate: F64) -> List<Observation> {
-  ranges.map(given => given.with_rate(rate))
-}
-
-// Each row is a landmark's x and y, and what was read.
-fn meter_ranges(rows: [(F64, F64, F64)]) -> List<Observation> {
-  rows.map(((x, y, distance)) => range(point(x, y), distance, 0.003))
+fn rated(readings: [Observation], rate: F64) -> List<Observation> {
+  readings.map(given => given.with_rate(rate))
 }
 
 fn three_ranges() -> List<Observation> {
-  meter_ranges([(1000.0, 0.0, 1000.0), (0.0, 4000.0, 4000.0), (-300.0, -400.0, 500.0)])
+  ranges(none, 0.003, [(1000.0, 0.0, 1000.0), (0.0, 4000.0, 4000.0), (-300.0, -400.0, 500.0)])
 }
 
 fn five_ranges(last: F64) -> List<Observation> {
-  meter_ranges([
+  ranges(none, 0.003, [
     (100.0, 0.0, 100.0),
     (0.0, 200.0, 200.0),
     (-300.0, -400.0, 500.0),
@@ -111,8 +105,8 @@ fn five_ranges(last: F64) -> List<Observation> {
   ])
 }
 
-fn lengthened(ranges: [Observation], added: F64) -> List<Observation> {
-  ranges.map(given => Observation { ..given, value: given.value + added })
+fn lengthened(readings: [Observation], added: F64) -> List<Observation> {
+  readings.map(given => Observation { ..given, value: given.value + added })
 }
 
 test "a rate widens and turns an ellipse" {
@@ -214,17 +208,16 @@ test "a lone reading of a wholly unknown offset may have a rate, which only its 
 
 // These were taken near the origin, with an offset of about -100.
 fn six_beacons(added: F64) -> List<Observation> {
-  rows = [
+  readings = ranges(instrument(1, 100.0), 0.5, [
     (100.0, 0.0, 2.0),
     (0.0, 100.0, 2.0),
     (-60.0, -80.0, -2.0),
     (-96.0, 28.0, -2.0),
     (80.0, -60.0, -2.0),
     (-80.0, 60.0, 2.0),
-  ]
-  rows.map(((x, y, distance)) => {
-    range(point(x, y), distance + added, 0.5).with_rate(20_000.0).made_with(instrument(1, 100.0))
-  })
+  ])
+
+  rated(lengthened(readings, added), 20_000.0)
 }
 
 test "a large offset doesn't make a range with a rate look precise" {

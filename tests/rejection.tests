@@ -2,12 +2,10 @@
 
 import random
 import ../core/plane { heading }
-import ../core/scenes { are_at, exact, random_point, random_scene }
+import ../core/scenes { are_at, exact, origin, random_point, random_scene }
 import ../locate {
   Observation, Point, Report, angle, bearing_from, bearing_to, point, range, solve,
 }
-
-const origin = Point { x: 0.0, y: 0.0 }
 
 fn positions(report: Report) -> List<Point> { report.verdict.fixes().map(fix => fix.position) }
 

@@ -1,10 +1,9 @@
 // Tries each statistical limit from just inside and just outside. The scenes are built so that
 // their chi-square is known beforehand, and the limits come from printed tables.
 
-import ../core/scenes { are_at }
+import ../core/scenes { are_at, origin }
 import ../locate { Observation, Options, Point, bearing_from, point, range, solve }
 
-const origin = Point { x: 0.0, y: 0.0 }
 const north_image = Point { x: 3.0, y: 4.0 }
 const south_image = Point { x: 3.0, y: -4.0 }
 

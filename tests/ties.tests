@@ -2,11 +2,9 @@
 
 import random { Rng }
 import ../core/plane { heading }
-import ../core/scenes { are_at, exact, random_scene }
+import ../core/scenes { are_at, exact, origin, random_scene }
 import ../core/search { best_fits }
 import ../locate { Fix, Observation, Point, bearing_to, point, range, solve }
-
-const origin = Point { x: 0.0, y: 0.0 }
 
 // Returns a dispute's fixes, in the order of the observations that they leave out.
 fn disputed_fixes(observations: [Observation]) -> List<Fix> {

@@ -3,10 +3,8 @@
 import random { Rng }
 import ../core/fit { chi_square_at }
 import ../core/plane { heading }
-import ../core/scenes { Tool, are_at, exact, random_point }
+import ../core/scenes { Tool, are_at, bearings, exact, origin, random_point }
 import ../locate { Observation, Point, Quantity, bearing_to, instrument, point, range, solve }
-
-const origin = Point { x: 0.0, y: 0.0 }
 
 fn is_found_at(observations: [Observation], truth: Point) -> Bool {
   solve(observations).verdict.fixes().any(fix => are_at([fix.position], [truth], 1e-3))
@@ -123,9 +121,7 @@ test "a blunder is rejected in the middle of many beacons" {
 test "a receiver beyond its row of beacons, or a compass on its circle, has no position" {
   curve = each(
     [10.0, 20.0, 30.0].map(x => range(point(x, 0.0), x, 0.1)),
-    [(0.0, 100.0, 45.0), (100.0, 0.0, 90.0), (0.0, -100.0, 135.0)].map(
-      ((x, y, degrees)) => bearing_to(point(x, y), degrees, 1.0)
-    ),
+    bearings(none, [(0.0, 100.0, 45.0), (100.0, 0.0, 90.0), (0.0, -100.0, 135.0)]),
   )
 
   expect solve(curve.map(given => given.made_with(instrument(1, none)))).verdict is :underdetermined
