@@ -1,10 +1,5 @@
 import ./core/scenes { are_at, exact, one_of_each_kind, origin }
-
-fn positions(report: Report) -> List<Point> { report.verdict.fixes().map(fix => fix.position) }
-
-fn is_only_at(observations: [Observation], wanted: Point, tolerance: F64 = 1e-6) -> Bool {
-  solve(observations).verdict is :unique(fix) and are_at([fix.position], [wanted], tolerance)
-}
+import ./tests/reports { is_only_at, is_underdetermined, positions }
 
 test "two ranges give both mirror images" {
   report = solve([range(origin, 5.0, 0.1), range(point(6.0, 0.0), 5.0, 0.1)])
@@ -89,19 +84,19 @@ test "one quantity is underdetermined, however often it's measured" {
 test "sightings along one line are underdetermined, even if their errors make them cross" {
   far = bearing_to(point(0.0, 200.0), each(-0.8, 0.0, 0.5), 1.0)
   other = bearing_to(point(0.0, 100.0), each(0.0, 180.0) + each(-0.9, 0.0, 1.0), 1.0)
-  expect solve([far, other]).verdict is :underdetermined
+  expect is_underdetermined([far, other])
 }
 
 test "parallel sightings are underdetermined" {
   beside = bearing_from(point(10.0, 0.0), each(29.5, 30.0, 30.5), 1.0)
-  expect solve([bearing_from(origin, 30.0, 1.0), beside]).verdict is :underdetermined
+  expect is_underdetermined([bearing_from(origin, 30.0, 1.0), beside])
 }
 
 test "angles from the circle through their three landmarks are underdetermined" {
   (west, north, east) = (point(-10.0, 0.0), point(0.0, 10.0), point(10.0, 0.0))
   left = angle(west, north, each(44.9, 45.0, 45.1), 0.1)
   right = angle(north, east, each(44.9, 45.0, 45.1), 0.1)
-  expect solve([left, right]).verdict is :underdetermined
+  expect is_underdetermined([left, right])
 }
 
 test "curves that are nowhere near meeting conflict" {
@@ -218,7 +213,7 @@ test "a second position near the landmarks is returned, however loosely it's hel
 
 test "an angle that's too distant to change at all leaves a range underdetermined" {
   remote = range(point(1e30, -1e30), 2.0, 1e18)
-  expect solve([angle(point(1.0, 1.0), origin, 2.0, 2.0), remote]).verdict is :underdetermined
+  expect is_underdetermined([angle(point(1.0, 1.0), origin, 2.0, 2.0), remote])
 }
 
 test "a suspect with a huge ellipse doesn't hide the others, whichever comes first" {

@@ -6,6 +6,7 @@ import ../core/scenes { are_at, noisy, origin, random_point, random_scene }
 import ../locate {
   Observation, Options, Report, angle, bearing_from, bearing_to, point, range, solve,
 }
+import ./reports { is_underdetermined, only_fix }
 
 // Returns bearings from both ends of a baseline, each turned off it by this much.
 fn narrow_crossing(degrees: F64) -> List<Observation> {
@@ -14,7 +15,7 @@ fn narrow_crossing(degrees: F64) -> List<Observation> {
 
 test "a smaller ellipse doesn't make a position of sightings along one line" {
   options = Options { confidence: each(0.3935, 0.95, 0.999) }
-  expect solve(narrow_crossing(1.0), options).verdict is :underdetermined
+  expect is_underdetermined(narrow_crossing(1.0), options)
 }
 
 test "a larger ellipse doesn't take away a narrow crossing" {
@@ -40,8 +41,7 @@ test "an ellipse stays finite, and grows, where the region that it stands for is
 
   var smaller = 0.0
   for confidence in [1e-300, 0.3935, 0.95, 0.999, 1.0 - 1e-6, 1.0 - 1e-9, 1.0 - 1e-15] {
-    :unique(fix) =
-      solve(touching, Options { confidence }).verdict else panic("expected one position")
+    fix = only_fix(touching, Options { confidence })
     expect smaller < fix.ellipse.semi_major < F64.infinity()
     expect 0.0 < fix.ellipse.semi_minor <= fix.ellipse.semi_major
     smaller = fix.ellipse.semi_major

@@ -6,6 +6,7 @@ import ../core/fit { chi_square_at }
 import ../core/plane { heading }
 import ../core/scenes { Tool, are_at, exact, random_point, ranges, true_chi_square }
 import ../locate { Instrument, Observation, Point, instrument, point, range, solve }
+import ./reports { holds, is_taken_for_conflict, only_fix, positions }
 
 const receiver = instrument(1, none)
 
@@ -14,7 +15,7 @@ test "two tapes keep both mirror images among beacons that can't tell them apart
   var observations =
     List.filled_by(9, index => range(north + heading(5.0 * F64(index)) * 100.0, 100.0, 10.0))
   observations += [range(point(0.0, 0.0), 5.0, 0.02), range(point(6.0, 0.0), 5.0, 0.02)]
-  expect are_at(solve(observations).verdict.fixes().map(fix => fix.position), [north, south], 0.01)
+  expect are_at(positions(solve(observations)), [north, south], 0.01)
 }
 
 // Returns a precise observation of any kind, made at the origin, of landmarks that are close by.
@@ -42,16 +43,14 @@ test "a position is never lost to observations that agree with it" {
   for _ in 0..200 {
     pair = [precise(edit rng), precise(edit rng)]
     var observations = rough_crowd(edit rng) + pair
-    wanted = solve(pair).verdict
-      .fixes()
-      .map(fix => fix.position)
-      .filter(position => true_chi_square(observations, position) < 5.0)
+    wanted =
+      positions(solve(pair)).filter(position => true_chi_square(observations, position) < 5.0)
     if wanted.size < 2 { continue }
 
     compared += 1
     if has_blunder { observations[rng.below(9)].value += 5000.0 }
-    fixes = solve(observations).verdict.fixes()
-    expect wanted.all(position => fixes.any(fix => fix.ellipse.contains(position)))
+    report = solve(observations)
+    expect wanted.all(position => holds(report, position))
   }
 
   expect compared >= 40
@@ -63,7 +62,7 @@ test "a receiver keeps both of its positions among beacons that can't tell them 
     List.filled_by(12, index => range(near + heading(5.0 * F64(index)) * 100.0, 100.0, 40.0))
   if each<Int?>(none, each(0..12)) is some(culprit) { observations[culprit].value += 5000.0 }
   observations += ranges(receiver, 0.02, [(0.0, 0.0, 20.0), (10.0, 0.0, 29.0), (0.0, 10.0, 27.5)])
-  expect are_at(solve(observations).verdict.fixes().map(fix => fix.position), [far, near], 0.05)
+  expect are_at(positions(solve(observations)), [far, near], 0.05)
 }
 
 fn far_ranges(distances: [F64; 8], sigma: F64) -> List<Observation> {
@@ -84,7 +83,7 @@ test "rough, distant beacons don't move a precise receiver far away" {
   precise_ranges =
     ranges(receiver, 0.02, [(-10.0, 15.0, 18.03), (-5.0, 5.0, 7.07), (0.0, 20.0, 20.0)])
   rough = far_ranges([930.0, 1040.0, 1130.0, 940.0, 900.0, 1050.0, 880.0, 1000.0], 100.0)
-  :unique(fix) = solve(precise_ranges + rough).verdict else panic("expected one position")
+  fix = only_fix(precise_ranges + rough)
   expect are_at([fix.position], [point(0.02, -0.05)], 0.005)
   expect fix.chi_square.round_to(2) == 5.39 and fix.left_out is none
 }
@@ -115,7 +114,7 @@ test "rough, distant beacons get no sound reading blamed, in either order" {
 
   var observations = precise_ranges + far_ranges(distances, 50.0)
   if each(false, true) { observations.reverse() }
-  :unique(fix) = solve(observations).verdict else panic("expected one position")
+  fix = only_fix(observations)
   expect are_at([fix.position], [Point.zero()], 0.01)
   expect fix.chi_square.round_to(2) == chi_square and fix.left_out is none
 }
@@ -164,9 +163,9 @@ test "any mix of rough and precise readings that agree gets its best fit, and no
     at_truth = chi_square_at(observations, Point.zero())
     if tail_probability(at_truth, observations.size - 4) < 0.001 { continue }
 
-    fixes = solve(observations).verdict.fixes()
-    expect fixes.first() is some(best) and best.chi_square <= at_truth
-    expect fixes.all(fix => fix.left_out is none)
+    report = solve(observations)
+    expect report.verdict.fixes().first() is some(best) and best.chi_square <= at_truth
+    expect not is_taken_for_conflict(report)
   }
 }
 

@@ -3,11 +3,8 @@
 import random
 import ../core/plane { heading }
 import ../core/scenes { are_at, exact, origin, random_point }
-import ../locate { Observation, Point, angle, bearing_from, point, solve }
-
-fn is_only_at(observations: [Observation], wanted: Point) -> Bool {
-  solve(observations).verdict is :unique(fix) and are_at([fix.position], [wanted])
-}
+import ../locate { angle, bearing_from, point, solve }
+import ./reports { is_only_at, is_underdetermined }
 
 test "two transits give their position if one of them is a rounding error from 0" {
   northward = angle(point(0.0, 100.0), point(0.0, 150.0), 1e-14, 0.1)
@@ -30,7 +27,7 @@ test "an exact transit gives its position with any sighting that crosses it" {
 
 test "a precise bearing gives no position if an angle leaves any distance along it open" {
   hardly_apart = angle(point(60.0, -100.0), point(50.0, -100.0), 0.19, 0.5)
-  expect solve([bearing_from(origin, 0.0, 0.01), hardly_apart]).verdict is :underdetermined
+  expect is_underdetermined([bearing_from(origin, 0.0, 0.01), hardly_apart])
 }
 
 // From endlessly far along the bearing, the angle would read 0. The limit is 2.448 sigmas.
@@ -50,7 +47,7 @@ test "a distant position on a bearing is given just if its angle can be told fro
     expect if is_known {
       is_only_at([bearing, gap], truth)
     } else {
-      solve([bearing, gap]).verdict is :underdetermined
+      is_underdetermined([bearing, gap])
     }
   }
 }

@@ -2,18 +2,11 @@
 
 import random
 import ../core/plane { heading }
-import ../core/scenes { are_at, exact, origin, random_point, true_chi_square }
+import ../core/scenes { exact, origin, random_point, true_chi_square }
 import ../locate {
   Observation, Options, Point, angle, bearing_from, bearing_to, point, range, solve,
 }
-
-fn is_underdetermined(observations: [Observation], options: Options = Options {}) -> Bool {
-  solve(observations, options).verdict is :underdetermined
-}
-
-fn is_found_at(observations: [Observation], truth: Point, options: Options = Options {}) -> Bool {
-  solve(observations, options).verdict.fixes().any(fix => are_at([fix.position], [truth], 1e-3))
-}
+import ./reports { is_found_at, is_underdetermined }
 
 test "ranges to landmarks that their errors can't tell apart are underdetermined" {
   base = each(origin, point(500_000.0, 5_000_000.0))

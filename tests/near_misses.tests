@@ -4,6 +4,7 @@ import random
 import ../core/plane { heading }
 import ../core/scenes { exact, origin, true_chi_square }
 import ../locate { angle, point, range, solve }
+import ./reports { is_taken_for_conflict, is_underdetermined }
 
 test "an arc that runs along a tape's circle is underdetermined, though its ends are off it" {
   observations = [
@@ -11,7 +12,7 @@ test "an arc that runs along a tape's circle is underdetermined, though its ends
     angle(point(80.0, 59.9), point(-80.0, 59.9), 127.0, 0.5),
   ]
   expect true_chi_square(observations, point(0.0, 100.0)) < 0.25
-  expect solve(observations).verdict is :underdetermined
+  expect is_underdetermined(observations)
 }
 
 test "sound observations are never blamed, however nearly their circles coincide" {
@@ -36,7 +37,6 @@ test "sound observations are never blamed, however nearly their circles coincide
       observations.push(rough)
     }
 
-    verdict = solve(observations).verdict
-    expect verdict is not :conflicting and verdict.fixes().all(fix => fix.left_out is none)
+    expect not is_taken_for_conflict(solve(observations))
   }
 }

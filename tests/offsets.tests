@@ -5,11 +5,7 @@ import ../locate {
   Fix, Instrument, Observation, Offset, Options, angle, bearing_from, bearing_to, instrument, point,
   range, solve,
 }
-
-fn only_fix(observations: [Observation], options: Options = Options {}) -> Fix {
-  :unique(fix) = solve(observations, options).verdict else panic("expected one position")
-  fix
-}
+import ./reports { is_underdetermined, only_fix }
 
 fn is_at(fix: Fix, x: F64, y: F64, chi_square: F64) -> Bool {
   are_at([fix.position], [point(x, y)], 1e-3) and fix.chi_square.is_near(chi_square, 1e-3)
@@ -158,13 +154,13 @@ test "a second position is returned, though it needs another offset" {
 test "two readings with an unknown offset are underdetermined, however they're repeated" {
   var readings = each(three_beacons(), four_bearings(instrument(1, none))[..3])
   _ = readings.remove(each(0..3))
-  expect solve(readings).verdict is :underdetermined
+  expect is_underdetermined(readings)
 
   repeat = Observation { ..readings[0], value: readings[0].value + each(0.0, 30.0) }
-  expect solve(readings + [repeat]).verdict is :underdetermined
+  expect is_underdetermined(readings + [repeat])
 
   again = [repeat, readings[1]].map(reading => reading.made_with(instrument(2, none)))
-  expect solve(readings + again).verdict is :underdetermined
+  expect is_underdetermined(readings + again)
 }
 
 fn tape_and_compass() -> List<Observation> {
@@ -230,7 +226,7 @@ test "an ellipse and an offset's sigma stay near their true size where curves on
 test "an unknown offset leaves the circle through the landmarks underdetermined" {
   var readings = danger_circle(instrument(1, none))
   if each<Int?>(none, 0, 1, 2) is some(index) { _ = readings.remove(index) }
-  expect solve(readings).verdict is :underdetermined
+  expect is_underdetermined(readings)
 }
 
 // These were taken at the origin with no offset, but the best fit is beside the nearest beacon.

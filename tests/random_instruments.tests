@@ -6,6 +6,7 @@ import ../core/scenes {
   Scene, Tool, exact, instrument_scene, observed, random_point, random_scene, true_residual,
 }
 import ../locate { Fix, Observation, Offset, Options, Point, instrument, solve }
+import ./reports { holds, is_taken_for_conflict, positions }
 
 // Returns a fix as it would be without the first observation, which has an instrument to itself.
 fn without_first(fix: Fix) -> Fix {
@@ -39,17 +40,14 @@ test "a lone reading with an unknown offset changes nothing else in any report" 
   }
 }
 
-fn holds(scene: Scene) -> Bool {
-  solve(scene.observations).verdict.fixes().any(fix => fix.ellipse.contains(scene.truth))
-}
-
 // The bounds are about three standard deviations from 95% of 200.
 test "an ellipse holds the true position 95% of the time, with any mix of instruments" {
   set_time_limit(120s)
   spare = each(0, 1, 3)
   var rng = random.new(spare), held = 0
   for _ in 0..200 {
-    if holds(instrument_scene(edit rng, spare)) { held += 1 }
+    scene = instrument_scene(edit rng, spare)
+    if holds(solve(scene.observations), scene.truth) { held += 1 }
   }
 
   expect 181 <= held <= 199
@@ -83,9 +81,9 @@ test "a receiver's ellipse holds the true position from outside its beacons" {
   for _ in 0..400 {
     var scene = Scene { truth: heading(360.0 * rng.float()) * 800.0, observations: [] }
     _ = scene.measure(edit rng, :receiver, none, 3)
-    fixes = solve(scene.observations).verdict.fixes()
-    if not fixes.is_empty() { located += 1 }
-    if fixes.any(fix => fix.ellipse.contains(scene.truth)) { held += 1 }
+    report = solve(scene.observations)
+    if not positions(report).is_empty() { located += 1 }
+    if holds(report, scene.truth) { held += 1 }
   }
 
   expect located >= 300 and held * 100 >= located * 90
@@ -210,10 +208,8 @@ test "sound readings are taken for a conflict as often as was asked for" {
   var rng = random.new(1), false_alarms = 0
   for round in 0..200 {
     scene = instrument_scene(edit rng, 1 + round % 2)
-    verdict = solve(scene.observations, Options { false_alarm_rate: 0.2 }).verdict
-    if verdict is :conflicting or verdict.fixes().any(fix => fix.left_out is not none) {
-      false_alarms += 1
-    }
+    report = solve(scene.observations, Options { false_alarm_rate: 0.2 })
+    if is_taken_for_conflict(report) { false_alarms += 1 }
   }
 
   expect 23 <= false_alarms <= 57

@@ -3,6 +3,7 @@
 import random { Rng }
 import ../core/scenes { Scene, instrument_scene, random_point, random_scene, true_value }
 import ../locate { Observation, instrument, range, solve }
+import ./reports { holds, is_taken_for_conflict }
 
 // Gives most ranges a rate of their own, from 1 to 100,000, unless their offset is wholly unknown.
 fn give_rates(edit rng: Rng, edit scene: Scene) {
@@ -57,7 +58,7 @@ test "a 3 mm + 2 ppm meter's ellipse holds the true position 95% of the time" {
       readings.push(if has_offset { reading.made_with(instrument(1, 0.05)) } else { reading })
     }
 
-    if solve(readings).verdict.fixes().any(fix => fix.ellipse.contains(truth)) { held += 1 }
+    if holds(solve(readings), truth) { held += 1 }
   }
 
   expect 181 <= held <= 199
@@ -80,11 +81,9 @@ test "a 0.5 + 2% beacon's ellipse holds the true position, however large its off
         .made_with(instrument(1, offset_sigma))
     })
 
-    verdict = solve(readings).verdict
-    if verdict.fixes().any(fix => fix.ellipse.contains(truth)) { held += 1 }
-    if verdict is :conflicting or verdict.fixes().any(fix => fix.left_out is not none) {
-      false_alarms += 1
-    }
+    report = solve(readings)
+    if holds(report, truth) { held += 1 }
+    if is_taken_for_conflict(report) { false_alarms += 1 }
   }
 
   expect held >= 134

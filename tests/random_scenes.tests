@@ -5,11 +5,8 @@ import ../core/scenes {
   are_at, grid_scene, noisy, random_point, random_scene, true_chi_square, true_residual,
 }
 import ../core/search { best_fits }
-import ../locate { Observation, Point, Quantity, Report, point, solve }
-
-fn holds(report: Report, truth: Point) -> Bool {
-  report.verdict.fixes().any(fix => fix.ellipse.contains(truth))
-}
+import ../locate { Observation, Point, Quantity, point, solve }
+import ./reports { holds, is_taken_for_conflict, positions }
 
 // The bounds are about three standard deviations from 95% of 600.
 test "an ellipse holds the true position 95% of the time" {
@@ -19,7 +16,7 @@ test "an ellipse holds the true position 95% of the time" {
     scene = random_scene(edit rng, count)
     report = solve(scene.observations)
     if holds(report, scene.truth) { held += 1 }
-    if report.verdict.fixes().any(fix => fix.left_out is not none) { false_alarms += 1 }
+    if is_taken_for_conflict(report) { false_alarms += 1 }
   }
 
   expect 554 <= held <= 586 and false_alarms <= 3
@@ -31,10 +28,8 @@ test "sound observations are taken for a conflict as often as was asked for" {
   var rng = random.new(count), false_alarms = 0
   for _ in 0..400 {
     scene = random_scene(edit rng, count)
-    verdict = solve(scene.observations, locate.Options { false_alarm_rate: 0.2 }).verdict
-    if verdict is :conflicting or verdict.fixes().any(fix => fix.left_out is not none) {
-      false_alarms += 1
-    }
+    report = solve(scene.observations, locate.Options { false_alarm_rate: 0.2 })
+    if is_taken_for_conflict(report) { false_alarms += 1 }
   }
 
   expect 56 <= false_alarms <= 104
@@ -128,9 +123,9 @@ test "no observation is blamed if the true position agrees with them all" {
     at_truth = true_chi_square(scene.observations, scene.truth)
     if at_truth > limit { continue }
 
-    verdict = solve(scene.observations).verdict
-    fixes = verdict.fixes()
-    expect verdict is not :conflicting and fixes.all(fix => fix.left_out is none)
+    report = solve(scene.observations)
+    fixes = report.verdict.fixes()
+    expect not is_taken_for_conflict(report)
     expect fixes.is_empty() or fixes[0].chi_square <= at_truth
   }
 }
@@ -170,7 +165,7 @@ test "positions don't depend on the observations' order, or on the map's origin"
   var rng = random.new(count)
   for _ in 0..100 {
     observations = random_scene(edit rng, count).observations
-    here = solve(observations).verdict.fixes().map(fix => fix.position)
+    here = positions(solve(observations))
     there = solve(observations.reversed().map(observation => moved(observation, shift)))
     expect are_at(there.verdict.fixes().map(fix => fix.position - shift), here, 1e-3)
   }

@@ -5,6 +5,7 @@ import ../locate {
   Fix, Flaw, InvalidObservation, Observation, Point, angle, bearing_from, bearing_to, instrument,
   point, range, solve,
 }
+import ./reports { is_underdetermined, only_fix }
 
 const north = Point { x: 0.0, y: 100.0 }
 
@@ -76,11 +77,6 @@ test "an offset's sigma can't take any reading's expected error beyond 1e30" {
 
   readings[index].rate = 1.01e20
   expect solve(readings) fails InvalidObservation { index, flaw: :out_of_range }
-}
-
-fn only_fix(observations: [Observation]) -> Fix {
-  :unique(fix) = solve(observations).verdict else panic("expected one position")
-  fix
 }
 
 fn axes(fix: Fix, places: Int) -> (F64, F64) {
@@ -173,7 +169,7 @@ test "a range may have a rate and an instrument, in either order" {
 test "a rate can make two ranges too rough to be independent" {
   pair = [range(point(-1.0, 0.0), 100.0, 0.01), range(point(1.0, 0.0), 100.0, 0.01)]
   expect solve(pair).verdict is :ambiguous(_)
-  expect solve(rated(pair, 20_000.0)).verdict is :underdetermined
+  expect is_underdetermined(rated(pair, 20_000.0))
 }
 
 // With its sign, the first would have an expected error of 4, and the second of 3.5.

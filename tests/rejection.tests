@@ -3,11 +3,8 @@
 import random
 import ../core/plane { heading }
 import ../core/scenes { are_at, exact, origin, random_point, random_scene }
-import ../locate {
-  Observation, Point, Report, angle, bearing_from, bearing_to, point, range, solve,
-}
-
-fn positions(report: Report) -> List<Point> { report.verdict.fixes().map(fix => fix.position) }
+import ../locate { Observation, Point, angle, bearing_from, bearing_to, point, range, solve }
+import ./reports { is_underdetermined, positions }
 
 test "a fix that leaves out an observation is what the others would give alone" {
   count = each(3, 4, 6, 12)
@@ -56,7 +53,7 @@ test "there's no position if one way out of a conflict leaves any distance open"
     bearing_to(post, 151.0, 1.0),
     angle(post, point(30.0, -8.4), -1.0, 0.6),
   ]
-  expect solve(sound).verdict is :underdetermined
+  expect is_underdetermined(sound)
   expect solve(sound + [bearing_to(point(32.0, 20.0), 63.0, 1.0)]).verdict is :conflicting
 }
 
@@ -70,7 +67,7 @@ test "sound observations aren't blamed for being too few to give a position" {
       exact(if rng.chance(0.3) { :bearing_to(landmark) } else { :angle(landmark, other) }, truth)
     })
 
-    if solve(sound).verdict is not :underdetermined { continue }
+    if not is_underdetermined(sound) { continue }
     compared += 1
     stray = random_scene(edit rng, 1).observations
     expect solve(sound + stray).verdict.fixes().all(fix => fix.left_out is none)

@@ -5,10 +5,7 @@ import ../core/fit { chi_square_at }
 import ../core/plane { heading }
 import ../core/scenes { Tool, are_at, bearings, exact, origin, random_point }
 import ../locate { Observation, Point, Quantity, bearing_to, instrument, point, range, solve }
-
-fn is_found_at(observations: [Observation], truth: Point) -> Bool {
-  solve(observations).verdict.fixes().any(fix => are_at([fix.position], [truth], 1e-3))
-}
+import ./reports { is_found_at, is_underdetermined, only_fix }
 
 // Returns exact readings of one instrument, whose offset is unknown.
 fn readings(quantities: [Quantity], truth: Point, sigma: F64) -> List<Observation> {
@@ -44,7 +41,7 @@ test "a whole curve is underdetermined, unless errors happen to hide it" {
     quantities = List.filled_by(3 + round % 3, index => trap.quantity(edit rng, index))
     var observations = readings(quantities, point(0.0, -100.0), 0.2)
     for edit reading in observations { reading.value += 33.0 + noise * rng.normal() }
-    if solve(observations).verdict is :underdetermined { caught += 1 }
+    if is_underdetermined(observations) { caught += 1 }
   }
 
   expect caught >= least
@@ -55,7 +52,7 @@ test "a compass gives a position once it's far enough off the circle for its err
   quantities = [270.0, 0.0, 90.0].map(degrees => Quantity.bearing_to(heading(degrees) * 100.0))
   (too_close, far_enough) =
     (point(0.0, -100.0 + each(-12.0, 10.5)), point(0.0, -100.0 + each(-14.0, 12.5)))
-  expect solve(readings(quantities, too_close, 1.0)).verdict is :underdetermined
+  expect is_underdetermined(readings(quantities, too_close, 1.0))
   expect is_found_at(readings(quantities, far_enough, 1.0), far_enough)
 }
 
@@ -104,7 +101,7 @@ fn among_beacons() -> List<Observation> {
 }
 
 test "a rough receiver in the middle of many beacons has a position" {
-  :unique(fix) = solve(among_beacons()).verdict else panic("expected one position")
+  fix = only_fix(among_beacons())
   expect are_at([fix.position], [point(1.0, 0.0)], 0.01) and fix.left_out is none
   expect fix.ellipse.semi_major.round_to(1) == 1.4 and fix.ellipse.semi_minor.round_to(1) == 1.4
   expect fix.offsets[0].amount.abs() < 0.005 and fix.offsets[0].sigma.round_to(2) == 0.41
@@ -124,7 +121,7 @@ test "a receiver beyond its row of beacons, or a compass on its circle, has no p
     bearings(none, [(0.0, 100.0, 45.0), (100.0, 0.0, 90.0), (0.0, -100.0, 135.0)]),
   )
 
-  expect solve(curve.map(given => given.made_with(instrument(1, none)))).verdict is :underdetermined
+  expect is_underdetermined(curve.map(given => given.made_with(instrument(1, none))))
 }
 
 // Whether the 95% region is within `radius` of the true position, going by rings around it.
@@ -157,7 +154,7 @@ test "readings that only fit a patch among their landmarks have a position" {
     for edit reading in observations { reading.value += 33.0 + reading.sigma * rng.normal() }
     if are_confined(observations, truth, 4.0) {
       confined += 1
-      expect solve(observations).verdict is not :underdetermined
+      expect not is_underdetermined(observations)
     }
   }
 
@@ -167,7 +164,7 @@ test "readings that only fit a patch among their landmarks have a position" {
 test "a short curve is still a curve, if all of it fits equally well" {
   posts = [point(0.0, 1.0), point(0.0, -1.0), point(0.0, 100.0)]
   sightings = readings(posts.map(post => Quantity.bearing_to(post)), origin, each(0.1, 5.0))
-  expect solve(sightings).verdict is :underdetermined
+  expect is_underdetermined(sightings)
 }
 
 fn nine_beacons(distances: [F64; 9]) -> List<Observation> {
@@ -198,7 +195,7 @@ fn north_and_south(offset_sigma: F64?) -> List<Observation> {
 
 test "an offset's sigma doesn't blur a crossing if the readings settle that offset" {
   line = north_and_south(each<F64?>(none, 1.0, 2.0, 5.0, 20.0))
-  expect solve(line).verdict is :underdetermined
+  expect is_underdetermined(line)
 
   report = solve(line + [bearing_to(point(20.0, 100.0), 11.31, 0.1)])
   :unique(fix) = report.verdict else panic("expected one position")
@@ -228,7 +225,7 @@ test "giving an offset a sigma that its readings agree with never takes the posi
     other_tool = Tool.all[rng.below(3)]
     var crossing = exact(other_tool.quantity(edit rng), truth)
     if rng.chance(0.3) { crossing.instrument = instrument(2, 0.5) }
-    if solve(own + [crossing]).verdict is :underdetermined { continue }
+    if is_underdetermined(own + [crossing]) { continue }
 
     compared += 1
     for offset_sigma in [1.0, 20.0, 1000.0] {
@@ -244,7 +241,7 @@ test "a tape's whole circle is underdetermined, whatever is known of an offset t
   (truth, receiver) = (point(0.0, -100.0), instrument(1, each<F64?>(none, 1.0, 100.0)))
   cluster =
     [origin, point(0.01, 0.0)].map(beacon => exact(:range(beacon), truth).made_with(receiver))
-  expect solve(cluster + [exact(:range(point(0.0, 0.5)), truth)]).verdict is :underdetermined
+  expect is_underdetermined(cluster + [exact(:range(point(0.0, 0.5)), truth)])
 }
 
 test "sightings along one line are underdetermined with an offset sigma, unless errors hide it" {
@@ -258,7 +255,7 @@ test "sightings along one line are underdetermined with an offset sigma, unless 
       sighting.made_with(compass)
     })
 
-    if solve(sightings).verdict is :underdetermined { caught += 1 }
+    if is_underdetermined(sightings) { caught += 1 }
   }
 
   expect caught >= 27
