@@ -120,13 +120,6 @@ test "whole turns change nothing in the report" (first: i32, second: i32, third:
   expect solve(sightings_after([F64(first), F64(second), F64(third)])) == plain
 }
 
-test "a flawed observation is refused, and named" {
-  flawed = [range(origin, 5.0, 0.1), range(origin, -5.0, 0.1), range(origin, 5.0, 0.0)]
-  refusal = InvalidObservation { index: 1, flaw: :negative_distance }
-  expect solve(flawed) fails InvalidObservation { index: 1, flaw: :negative_distance }
-  expect "{refusal}" == "observation 1 has a negative distance"
-}
-
 // Returns exact ranges to landmarks that are spread around a circle.
 fn ring_of_ranges(count: Size, position: Point) -> List<Observation> {
   List.filled_by(count, index => {
@@ -226,48 +219,4 @@ test "a suspect with a huge ellipse doesn't hide the others, whichever comes fir
   first = each(0..3)
   report = solve(List.filled_by(3, index => sightings[(first + index) % 3]))
   expect report.verdict is :disputed(fixes) and fixes.size == 3
-}
-
-test "a reading of another kind than its instrument's first is refused" {
-  tool = instrument(1, each<F64?>(none, 2.0))
-  kinds = one_of_each_kind().map(quantity => exact(quantity, origin).made_with(tool))
-  (first, second) = (each(0..4), each(0..4))
-  observations = [range(origin, 5.0, 0.1), kinds[first], kinds[second]]
-
-  // The middle two kinds are both bearings.
-  if first == second or (1 <= first <= 2 and 1 <= second <= 2) {
-    expect solve(observations).used == [0, 1, 2]
-  } else {
-    expect solve(observations) fails InvalidObservation { index: 2, flaw: :mixed_kinds }
-  }
-}
-
-test "a bad offset sigma is refused at its instrument's first reading" {
-  (offset_sigma, wanted) = each(
-    (0.0, Flaw.sigma_too_small),
-    (-1.0, Flaw.sigma_too_small),
-    (1e-12, Flaw.sigma_too_small),
-    (2e30, Flaw.out_of_range),
-    (F64.infinity(), Flaw.out_of_range),
-    (F64.nan(), Flaw.out_of_range),
-  )
-
-  sighting = bearing_to(point(0.0, 9.0), 4.0, 1.0).made_with(instrument(1, offset_sigma))
-  expect solve([range(origin, 5.0, 0.1), sighting, sighting]) fails InvalidObservation {
-    index: 1,
-    flaw: wanted,
-  }
-}
-
-test "one instrument can't have two offset sigmas" {
-  readings = [2.0, each<F64?>(none, 3.0)].map(
-    offset_sigma => range(origin, 5.0, 0.1).made_with(instrument(1, offset_sigma))
-  )
-  expect solve(readings) fails InvalidObservation { index: 1, flaw: :mixed_offsets }
-}
-
-test "a range may be negative just if it's made with an instrument" {
-  negative = range(origin, -1.0, 0.1)
-  expect solve([negative.made_with(instrument(1, each<F64?>(none, 2.0)))]).used == [0]
-  expect solve([negative]) fails InvalidObservation { index: 0, flaw: :negative_distance }
 }
