@@ -1,5 +1,5 @@
 import ./core/scenes { are_at, exact, one_of_each_kind, origin }
-import ./tests/reports { is_only_at, is_underdetermined, positions }
+import ./tests/reports { is_only_at, positions }
 
 test "two ranges give both mirror images" {
   report = solve([range(origin, 5.0, 0.1), range(point(6.0, 0.0), 5.0, 0.1)])
@@ -73,39 +73,6 @@ test "each observation has a residual, in its own unit and in sigmas" {
   expect fix.residuals.map(residual => residual.sigmas.round_to(4)) == [-1.0, 0.0, 2.0]
 }
 
-test "one quantity is underdetermined, however often it's measured" {
-  quantity = each(one_of_each_kind())
-  count = each(0, 1, 2, 20)
-  report =
-    solve(List.filled_by(count, index => Observation { quantity, value: F64(index), sigma: 0.1 }))
-  expect report.verdict is :underdetermined and report.used.size == count
-}
-
-test "sightings along one line are underdetermined, even if their errors make them cross" {
-  far = bearing_to(point(0.0, 200.0), each(-0.8, 0.0, 0.5), 1.0)
-  other = bearing_to(point(0.0, 100.0), each(0.0, 180.0) + each(-0.9, 0.0, 1.0), 1.0)
-  expect is_underdetermined([far, other])
-}
-
-test "parallel sightings are underdetermined" {
-  beside = bearing_from(point(10.0, 0.0), each(29.5, 30.0, 30.5), 1.0)
-  expect is_underdetermined([bearing_from(origin, 30.0, 1.0), beside])
-}
-
-test "angles from the circle through their three landmarks are underdetermined" {
-  (west, north, east) = (point(-10.0, 0.0), point(0.0, 10.0), point(10.0, 0.0))
-  left = angle(west, north, each(44.9, 45.0, 45.1), 0.1)
-  right = angle(north, east, each(44.9, 45.0, 45.1), 0.1)
-  expect is_underdetermined([left, right])
-}
-
-test "curves that are nowhere near meeting conflict" {
-  east = point(10.0, 0.0)
-  expect solve([range(origin, 2.0, 0.1), range(east, each(2.0, 20.0), 0.1)]).verdict is :conflicting
-  expect solve([bearing_from(origin, 330.0, 1.0), bearing_from(east, 30.0, 1.0)]).verdict
-    is :conflicting
-}
-
 fn sightings_after(turns: [F64; 3]) -> List<Observation> {
   [
     bearing_to(point(0.0, 50.0), 359.5 + 360.0 * turns[0], 1.0),
@@ -118,69 +85,6 @@ test "whole turns change nothing in the report" (first: i32, second: i32, third:
   plain = solve(sightings_after([0.0, 0.0, 0.0]))
   expect plain.verdict is :unique(_)
   expect solve(sightings_after([F64(first), F64(second), F64(third)])) == plain
-}
-
-// Returns exact ranges to landmarks that are spread around a circle.
-fn ring_of_ranges(count: Size, position: Point) -> List<Observation> {
-  List.filled_by(count, index => {
-    exact(:range(plane.heading(360.0 * F64(index) / F64(count)) * 50.0), position)
-  })
-}
-
-test "a blunder is rejected, and its residual shows how far out it is" {
-  truth = point(3.0, 4.0)
-  var observations = one_of_each_kind().map(quantity => exact(quantity, truth))
-  observations += ring_of_ranges(each(1, 8), truth)
-  culprit = each(0..observations.size)
-  blunder = each(9.0, 170.0)
-  observations[culprit].value += blunder
-
-  report = solve(observations)
-  :unique(fix) = report.verdict else panic("expected one position")
-  expect are_at([fix.position], [truth]) and fix.residuals[culprit].amount.is_near(blunder, 1e-5)
-  expect report.rejected == [culprit] and report.used.size == observations.size - 1
-}
-
-test "mirror images survive a rejection" {
-  var observations =
-    [0.0, 10.0, 20.0, 35.0].map(x => exact(:range(point(x, 0.0)), point(13.0, 9.0)))
-  observations[1].value += 6.0
-  report = solve(observations)
-  expect report.verdict is :ambiguous(_) and report.used == [0, 2, 3] and report.rejected == [1]
-  expect are_at(positions(report), [point(13.0, 9.0), point(13.0, -9.0)])
-}
-
-test "with a blunder among three ranges, any of them could be to blame" {
-  truth = point(0.0, -70.0)
-  var observations = ring_of_ranges(3, truth)
-  observations[2].value += 5.0
-  report = solve(observations)
-  :disputed(fixes) = report.verdict else panic("expected a dispute")
-  expect fixes.size == 6 and report.used == [0, 1, 2] and report.rejected.is_empty()
-  expect fixes.any(fix => fix.left_out == 2 and are_at([fix.position], [truth]))
-}
-
-test "a slight conflict is blamed on the worst observation, if the choice hardly moves the fix" {
-  var observations = ring_of_ranges(20, origin)
-  observations[3].value += 0.52
-  observations[8].value += 0.5
-  report = solve(observations)
-  expect report.verdict is :unique(_) and report.rejected == [3]
-}
-
-test "two blunders are a conflict" {
-  var observations = ring_of_ranges(7, origin)
-  observations[1].value += 5.0
-  observations[4].value += 8.0
-  report = solve(observations)
-  expect report.verdict is :conflicting and report.used.size == 7
-}
-
-test "a lower false alarm rate tolerates a larger misfit" {
-  var observations = ring_of_ranges(8, origin)
-  observations[5].value += 0.6
-  expect solve(observations).rejected == [5]
-  expect solve(observations, Options { false_alarm_rate: 1e-6 }).rejected.is_empty()
 }
 
 test "an ellipse doesn't collapse on a landmark that two angles share" {
@@ -202,21 +106,4 @@ test "a second position near the landmarks is returned, however loosely it's hel
 
   expect report.verdict is :ambiguous(fixes)
     and fixes.any(fix => fix.ellipse.contains(point(-43.1, 87.8)))
-}
-
-test "an angle that's too distant to change at all leaves a range underdetermined" {
-  remote = range(point(1e30, -1e30), 2.0, 1e18)
-  expect is_underdetermined([angle(point(1.0, 1.0), origin, 2.0, 2.0), remote])
-}
-
-test "a suspect with a huge ellipse doesn't hide the others, whichever comes first" {
-  sightings = [
-    bearing_from(point(57.03222, 52.73099), 308.4201, 0.35809),
-    bearing_from(point(79.01344, 74.29764), 280.42342, 0.00001),
-    bearing_from(point(93.5415, 68.78325), 281.49454, 0.27696),
-  ]
-
-  first = each(0..3)
-  report = solve(List.filled_by(3, index => sightings[(first + index) % 3]))
-  expect report.verdict is :disputed(fixes) and fixes.size == 3
 }

@@ -2,11 +2,37 @@
 
 import random
 import ../core/plane { heading }
-import ../core/scenes { exact, origin, random_point, true_chi_square }
+import ../core/scenes { exact, one_of_each_kind, origin, random_point, true_chi_square }
 import ../locate {
   Observation, Options, Point, angle, bearing_from, bearing_to, point, range, solve,
 }
 import ./reports { is_found_at, is_underdetermined }
+
+test "one quantity is underdetermined, however often it's measured" {
+  quantity = each(one_of_each_kind())
+  count = each(0, 1, 2, 20)
+  report =
+    solve(List.filled_by(count, index => Observation { quantity, value: F64(index), sigma: 0.1 }))
+  expect report.verdict is :underdetermined and report.used.size == count
+}
+
+test "sightings along one line are underdetermined, even if their errors make them cross" {
+  far = bearing_to(point(0.0, 200.0), each(-0.8, 0.0, 0.5), 1.0)
+  other = bearing_to(point(0.0, 100.0), each(0.0, 180.0) + each(-0.9, 0.0, 1.0), 1.0)
+  expect is_underdetermined([far, other])
+}
+
+test "parallel sightings are underdetermined" {
+  beside = bearing_from(point(10.0, 0.0), each(29.5, 30.0, 30.5), 1.0)
+  expect is_underdetermined([bearing_from(origin, 30.0, 1.0), beside])
+}
+
+test "angles from the circle through their three landmarks are underdetermined" {
+  (west, north, east) = (point(-10.0, 0.0), point(0.0, 10.0), point(10.0, 0.0))
+  left = angle(west, north, each(44.9, 45.0, 45.1), 0.1)
+  right = angle(north, east, each(44.9, 45.0, 45.1), 0.1)
+  expect is_underdetermined([left, right])
+}
 
 test "ranges to landmarks that their errors can't tell apart are underdetermined" {
   base = each(origin, point(500_000.0, 5_000_000.0))
@@ -136,4 +162,9 @@ test "a position far outside the scene is returned if its distance is known" {
   truth = point(3000.0, 4000.0)
   sightings = [origin, point(10.0, 0.0)].map(landmark => exact(:bearing_to(landmark), truth, 0.02))
   expect is_found_at(sightings, truth)
+}
+
+test "an angle that's too distant to change at all leaves a range underdetermined" {
+  remote = range(point(1e30, -1e30), 2.0, 1e18)
+  expect is_underdetermined([angle(point(1.0, 1.0), origin, 2.0, 2.0), remote])
 }
