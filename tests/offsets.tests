@@ -5,7 +5,7 @@ import ../locate {
   Fix, Instrument, Observation, Offset, Options, angle, bearing_from, bearing_to, instrument, point,
   range, solve,
 }
-import ./reports { is_underdetermined, only_fix }
+import ./reports { amount_and_sigma, axes, is_underdetermined, only_fix, positions }
 
 fn is_at(fix: Fix, x: F64, y: F64, chi_square: F64) -> Bool {
   are_at([fix.position], [point(x, y)], 1e-3) and fix.chi_square.is_near(chi_square, 1e-3)
@@ -245,4 +245,61 @@ test "an offset's sigma stays small where an ellipse only reaches behind a sight
   rows = [(0.0, 1.0, 4.0), (0.0, -100.0, 184.0), (100.0, 0.0, 94.0), (-100.0, 0.0, 274.0)]
   fix = only_fix(bearings(instrument(1, none), rows))
   expect fix.ellipse.contains(point(0.0, 2.0)) and 0.5 < fix.offsets[0].sigma < 0.6
+}
+
+const compass_points = [
+  point(0.0, 100.0),
+  point(100.0, 0.0),
+  point(0.0, -100.0),
+  point(-100.0, 0.0),
+]
+
+test "a sextant's angles all the way round show its offset" {
+  fix = only_fix(List.filled_by(4, index => {
+    angle(compass_points[index], compass_points[(index + 1) % 4], 90.5, 0.1)
+      .made_with(instrument(1, none))
+  }))
+
+  expect is_at(fix, 0.0, 0.0, 0.0) and fix.left_out is none
+  expect axes(fix, 3) == (0.214, 0.214) and amount_and_sigma(fix.offsets[0], 3) == (0.5, 0.05)
+}
+
+test "a total station is located and oriented at a map grid's coordinates" {
+  (near, far) = (point(500_030.0, 5_000_040.0), point(499_920.0, 5_000_060.0))
+  station = instrument(1, none)
+  fix = only_fix([
+    range(near, 50.0, 0.003).with_rate(2.0),
+    range(far, 100.0, 0.003).with_rate(2.0),
+    bearing_to(near, 0.0, 0.002).made_with(station),
+    bearing_to(far, 270.0, 0.002).made_with(station),
+  ])
+
+  expect are_at([fix.position], [point(500_000.0, 5_000_000.0)], 1e-3) and fix.left_out is none
+  expect axes(fix, 4) == (0.0076, 0.0044) and fix.ellipse.bearing.round() == 64.0
+  expect amount_and_sigma(fix.offsets[0], 4) == (-36.8699, 0.0023)
+}
+
+test "an offset that's far beyond its sigma is a conflict" {
+  readings = compass_points.map(beacon => range(beacon, 105.0, 0.1))
+  report = solve(readings.map(reading => reading.made_with(instrument(1, 0.1))))
+  expect report.verdict is :conflicting and report.rejected.is_empty()
+
+  fix = only_fix(readings.map(reading => reading.made_with(instrument(1, 5.0))))
+  expect is_at(fix, 0.0, 0.0, 1.0) and fix.left_out is none
+  expect amount_and_sigma(fix.offsets[0], 4) == (4.9995, 0.05)
+}
+
+// Each tape is as good as a plain one with a sigma of 0.02.
+test "two tapes with an instrument each give mirror images, and learn nothing of their offsets" {
+  report = solve(
+    ranges(instrument(1, 0.016), 0.012, [(0.0, 0.0, 5.0)])
+      + ranges(instrument(2, 0.016), 0.012, [(6.0, 0.0, 5.0)])
+  )
+
+  expect report.verdict is :ambiguous(_) and report.rejected.is_empty()
+  expect are_at(positions(report), [point(3.0, 4.0), point(3.0, -4.0)])
+  for fix in report.verdict.fixes() {
+    expect axes(fix, 4) == (0.0577, 0.0433)
+    expect fix.offsets.map(offset => amount_and_sigma(offset, 4)) == [(0.0, 0.016), (0.0, 0.016)]
+  }
 }

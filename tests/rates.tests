@@ -2,13 +2,9 @@
 
 import ../core/scenes { are_at, origin, ranges }
 import ../locate { Fix, Observation, Point, bearing_to, instrument, point, range, solve }
-import ./reports { is_underdetermined, only_fix }
+import ./reports { amount_and_sigma, axes, is_underdetermined, only_fix }
 
 const north = Point { x: 0.0, y: 100.0 }
-
-fn axes(fix: Fix, places: Int) -> (F64, F64) {
-  (fix.ellipse.semi_major.round_to(places), fix.ellipse.semi_minor.round_to(places))
-}
 
 fn rated(readings: [Observation], rate: F64) -> List<Observation> {
   readings.map(given => given.with_rate(rate))
@@ -90,7 +86,7 @@ test "a range may have a rate and an instrument, in either order" {
   expect fix.chi_square.round_to(2) == 0.36
   expect fix.offsets is [offset]
     and offset.instrument == meter
-    and (offset.amount.round_to(4), offset.sigma.round_to(4)) == (0.03, 0.0018)
+    and amount_and_sigma(offset, 4) == (0.03, 0.0018)
 }
 
 test "a rate can make two ranges too rough to be independent" {
@@ -144,7 +140,7 @@ test "a large offset doesn't make a range with a rate look precise" {
   expect are_at([fix.position], [point(-1.056, -2.569)], 1e-3) and fix.left_out is none
   expect fix.residuals.all(residual => (residual.amount / residual.sigmas).is_near(2.54, 1e-12))
   expect fix.chi_square.round_to(2) == 2.24 and axes(fix, 2) == (4.32, 3.18)
-  expect (fix.offsets[0].amount.round_to(2), fix.offsets[0].sigma.round_to(2)) == (-100.12, 1.05)
+  expect amount_and_sigma(fix.offsets[0], 2) == (-100.12, 1.05)
 }
 
 test "a rate applies to an offset's sigma even if the offset turns out to be small" {

@@ -173,3 +173,31 @@ test "readings that share a wholly unknown offset can't have a rate, whatever is
   readings[changed].rate = 2.0
   expect solve(readings) fails InvalidObservation { index, flaw: :unknown_distance }
 }
+
+test "an observation with several flaws is refused for the first that's checked" {
+  (given, flaw) = each(
+    (range(north, F64.nan(), 0.0).with_rate(-1.0), Flaw.negative_rate),
+    (range(north, -1e10, 1.0).with_rate(1e30), Flaw.out_of_range),
+    (range(north, -5.0, 0.0), Flaw.negative_distance),
+    (angle(north, north, 10.0, 0.0), Flaw.sigma_too_small),
+    (angle(north, north, 10.0, 0.0).with_rate(2.0), Flaw.misplaced_rate),
+  )
+
+  expect refusal_of(given) == InvalidObservation { index: 1, flaw }
+}
+
+test "another kind of reading is named before another offset sigma" {
+  readings = [
+    range(north, 100.0, 0.1).made_with(instrument(1, 2.0)),
+    bearing_to(north, 0.0, 1.0).made_with(instrument(1, 3.0)),
+  ]
+
+  expect solve(readings) fails InvalidObservation { index: 1, flaw: :mixed_kinds }
+}
+
+test "an expected error beyond 1e30 is named last, if it takes an offset's sigma to get there" {
+  (distance, offset_sigma, flaw) =
+    each((1e10, 1.0, Flaw.out_of_range), (1.0, 1e10, Flaw.sigma_too_small))
+  reading = range(north, distance, 0.0).with_rate(1e30).made_with(instrument(1, offset_sigma))
+  expect refusal_of(reading) == InvalidObservation { index: 1, flaw }
+}

@@ -1,7 +1,7 @@
 // Helpers that the tests share, to ask what `solve` reports.
 
 import ../core/scenes { are_at }
-import ../locate { Fix, Observation, Options, Point, Report, solve }
+import ../locate { Fix, Observation, Offset, Options, Point, Report, solve }
 
 pub fn positions(report: Report) -> List<Point> { report.verdict.fixes().map(fix => fix.position) }
 
@@ -35,4 +35,13 @@ pub fn is_found_at(
 
 pub fn is_underdetermined(observations: [Observation], options: Options = Options {}) -> Bool {
   solve(observations, options).verdict is :underdetermined
+}
+
+// Returns the semi-axes, rounded to this many places.
+pub fn axes(fix: Fix, places: Int) -> (F64, F64) {
+  (fix.ellipse.semi_major.round_to(places), fix.ellipse.semi_minor.round_to(places))
+}
+
+pub fn amount_and_sigma(offset: Offset, places: Int) -> (F64, F64) {
+  (offset.amount.round_to(places), offset.sigma.round_to(places))
 }

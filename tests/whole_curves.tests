@@ -180,6 +180,11 @@ test "a patch may have a tail that reaches outside its beacons" {
   expect solve(observations).verdict is :unique(fix) and fix.ellipse.semi_major < 4.0
 }
 
+// Chi-square is about 0.5 at the best fit, and only 2.4 at infinity.
+test "a receiver among its beacons has no position if its region runs on to infinity" {
+  expect is_underdetermined(nine_beacons([5.1, 3.0, 2.2, 3.7, 1.7, 0.5, 4.1, 1.6, 0.5]))
+}
+
 test "an endless valley that fits plainly worse than a patch is only another position" {
   observations = nine_beacons([5.2, 2.7, 3.5, 4.1, 1.7, 2.0, 3.0, 1.9, 3.0])
   :ambiguous(fixes) = solve(observations).verdict else panic("expected two positions")
@@ -259,4 +264,12 @@ test "sightings along one line are underdetermined with an offset sigma, unless 
   }
 
   expect caught >= 27
+}
+
+test "bearings that are nearly in line can lose their position when their offset gets a sigma" {
+  rows = [(-1.0, 50.0, 358.9), (-5.0, 100.0, 357.1), (-1.0, 200.0, 359.7)]
+  fix = only_fix(bearings(instrument(1, none), rows))
+  expect are_at([fix.position], [point(-0.12, 2.12)], 0.01) and fix.left_out is none
+  expect fix.ellipse.semi_major > 100.0
+  expect is_underdetermined(bearings(instrument(1, 5.0), rows))
 }
