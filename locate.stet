@@ -7,6 +7,7 @@
 pub module
 
 import ./core/fit { misfit }
+import ./core/instruments { instruments }
 import ./core/judge
 import ./core/observation
 import ./core/offset { Offsets }
@@ -292,8 +293,7 @@ fn Fix.of(observations: [Observation], candidate: judge.Candidate, confidence: P
     }),
     left_out: candidate.left_out,
     chi_square: fit.chi_square,
-    offsets: observation.instruments(observations)
-      .map(tool => Offset.of(tool, offsets, sigmas_by_id)),
+    offsets: instruments(observations).map(tool => Offset.of(tool, offsets, sigmas_by_id)),
   }
 }
 

@@ -1,7 +1,8 @@
 // Weighted least squares: moves a position downhill to where it fits the observations best. At
 // every position, each instrument has the offset that suits it there.
 
-import ./observation { Observation, scene_span }
+import ./layout { scene_span }
+import ./observation { Observation }
 import ./offset { Offset, Offsets }
 import ./plane { Point, Vector }
 

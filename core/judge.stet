@@ -2,9 +2,11 @@
 
 import ./chi_square { rise_at_confidence, tail_probability }
 import ./fit { Fit, misfit }
-import ./observation { Observation, without_idle }
+import ./instruments { without_idle }
+import ./layout { separation }
+import ./observation { Observation }
 import ./plane { Point }
-import ./search { best_fits, best_fits_from, on_any_panel, separation, usual_panel_size }
+import ./search { best_fits, best_fits_from, on_any_panel, usual_panel_size }
 import ./uncertainty {
   Ellipse, error_ellipse, horizon, is_at_infinity, is_dependent, offset_sigmas, runs_off,
 }

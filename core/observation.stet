@@ -225,98 +225,13 @@ fn bearing_gradient(offset: Vector) -> Vector {
   Vector { x: offset.y, y: -offset.x } * (1.0 / offset.length_squared()).to_degrees()
 }
 
-// Returns each instrument once, in the order of their first readings.
-pub fn instruments(observations: [Observation]) -> List<Instrument> {
-  var by_id = Map<Int, Instrument>()
-  for given in observations {
-    if given.instrument is some(instrument) { by_id[instrument.id] = instrument }
-  }
-
-  by_id.values()
-}
-
 // Returns the id of the observation's instrument, if its offset is wholly unknown.
 pub fn Observation.unknown_offset(self) -> Int? {
   instrument = try @instrument
   if instrument.offset_sigma is none { instrument.id } else { none }
 }
 
-// Returns the ids of the idle instruments. One is idle if its offset is unknown and its readings
-// all have the same landmarks, as a lone reading does. They then say nothing about the position.
-pub fn idle_instruments(observations: [Observation]) -> Set<Int> {
-  var first_landmarks = Map<Int, (Point, Point)>(), idle = Set<Int>()
-  for given in observations {
-    id = given.unknown_offset() else continue
-    if not first_landmarks.has(id) {
-      first_landmarks[id] = given.quantity.landmarks()
-      idle.add(id)
-    } else if first_landmarks[id] != given.quantity.landmarks() {
-      idle.swap_remove(id)
-    }
-  }
-
-  idle
-}
-
+// Whether the observation's instrument has one of these ids.
 pub fn Observation.is_among(self, ids: Set<Int>) -> Bool {
   @instrument is some(instrument) and ids.has(instrument.id)
-}
-
-pub fn without_idle(observations: [Observation]) -> List<Observation> {
-  idle = idle_instruments(observations)
-  observations.filter(given => not given.is_among(idle))
-}
-
-pub fn has_active_instrument(observations: [Observation]) -> Bool {
-  idle = idle_instruments(observations)
-  observations.any(given => given.instrument is not none and not given.is_among(idle))
-}
-
-// Returns each landmark once. That takes quadratic time, so it's only for a few observations.
-pub fn landmarks_of(few: [Observation]) -> List<Point> {
-  var landmarks = List<Point>()
-  for given in few {
-    (first, second) = given.quantity.landmarks()
-    landmarks.push_unique(first)
-    landmarks.push_unique(second)
-  }
-
-  landmarks
-}
-
-// Returns the mean of the landmarks, other than an idle instrument's.
-pub fn scene_center(observations: [Observation]) -> Point { center_of(without_idle(observations)) }
-
-fn center_of(observations: [Observation]) -> Point {
-  var center = Point.zero()
-  for observation in observations {
-    (first, second) = observation.quantity.landmarks()
-    center += (first + second) / (2.0 * F64(observations.size))
-  }
-
-  center
-}
-
-// Returns a length that's typical of the scene, and large enough to step by at its coordinates.
-pub fn scene_span(observations: [Observation]) -> F64 {
-  // Plain observations needn't be copied.
-  if observations.all(given => given.instrument is none) { return span_of(observations) }
-  span_of(without_idle(observations))
-}
-
-fn span_of(observations: [Observation]) -> F64 {
-  hub = center_of(observations)
-  var span = max(hub.length() * 1e-6, smallest_length)
-  for observation in observations {
-    (first, second) = observation.quantity.landmarks()
-    reach = if observation.quantity is :range(_) and observation.unknown_offset() is none {
-      observation.value.abs() + observation.sigma
-    } else {
-      0.0
-    }
-
-    span = max(span, max(distance(hub, first), distance(hub, second)) + reach)
-  }
-
-  span
 }

@@ -1,13 +1,12 @@
 // Finds every place that fits a set of observations about as well as the best one does.
 
 import ./fit { Fit, chi_square_at, refine, refine_in }
+import ./instruments { has_active_instrument, idle_instruments, without_idle }
+import ./layout { landmarks_of, scene_span, separation }
 import ./locus { crossings, footholds, spirals }
-import ./observation {
-  Observation, Quantity, has_active_instrument, idle_instruments, landmarks_of, scene_span,
-  without_idle,
-}
+import ./observation { Observation }
 import ./offset { Offsets }
-import ./plane { Point, distance, heading }
+import ./plane { Point, heading }
 
 // A plausible position is near every observation's locus, so crossing a few varied ones leads to
 // one, and crossing every pair would take cubic time. Those few are the panel.
@@ -275,16 +274,4 @@ fn most_varied(
   }
 
   members
-}
-
-// Returns how far apart two quantities' landmarks are. It's 0 if they measure the same thing, and
-// infinite if they're of different kinds.
-pub fn separation(a: Quantity, b: Quantity) -> F64 {
-  match (a, b) {
-    (:range(p), :range(q)) => distance(p, q)
-    (:bearing_to(p) | :bearing_from(p), :bearing_to(q) | :bearing_from(q)) => distance(p, q)
-    (:angle(p, q), :angle(r, s)) =>
-      min(distance(p, r) + distance(q, s), distance(p, s) + distance(q, r))
-    else => F64.infinity()
-  }
 }

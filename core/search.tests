@@ -1,5 +1,6 @@
 import random
 import ./observation { Instrument }
+import ./plane { distance }
 import ./scenes { are_at, at, exact, instrument_scene, observed, one_of_each_kind, origin }
 
 fn places(observations: [Observation]) -> List<Point> {

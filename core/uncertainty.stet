@@ -3,11 +3,10 @@
 // Throughout, `sigmas` is the radius of the confidence region, in standard deviations.
 
 import ./fit { Fit, chi_square_at, refine }
+import ./instruments { has_active_instrument, without_idle }
+import ./layout { scene_center, scene_span }
 import ./locus { Locus }
-import ./observation {
-  Instrument, Observation, has_active_instrument, scene_center, scene_span, smallest_length,
-  without_idle,
-}
+import ./observation { Instrument, Observation, smallest_length }
 import ./offset { Offsets }
 import ./plane { Point, Vector, bearing, distance, heading }
 import ./valley { Arm, arms, is_patch, is_whole_curve }

@@ -2,7 +2,9 @@
 // reading has no line or circle of its own to show that region's shape.
 
 import ./fit { Fit, floor_near }
-import ./observation { Observation, scene_center, scene_span, without_idle }
+import ./instruments { without_idle }
+import ./layout { scene_center, scene_span }
+import ./observation { Observation }
 import ./plane { Point, distance }
 
 // Most arms take under twenty steps. One that goes round in a loop would never finish.
