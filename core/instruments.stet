@@ -1,7 +1,6 @@
 // Which instruments a set of observations has, and which of them say anything about the position.
 
-import ./observation { Instrument, Observation }
-import ./plane { Point }
+import ./observation { Instrument, Observation, Quantity }
 
 // Returns each instrument once, in the order of their first readings.
 pub fn instruments(observations: [Observation]) -> List<Instrument> {
@@ -16,13 +15,13 @@ pub fn instruments(observations: [Observation]) -> List<Instrument> {
 // Returns the ids of the idle instruments. One is idle if its offset is unknown and its readings
 // all have the same landmarks, as a lone reading does. They then say nothing about the position.
 pub fn idle_instruments(observations: [Observation]) -> Set<Int> {
-  var first_landmarks = Map<Int, (Point, Point)>(), idle = Set<Int>()
+  var first_quantities = Map<Int, Quantity>(), idle = Set<Int>()
   for given in observations {
     id = given.unknown_offset() else continue
-    if not first_landmarks.has(id) {
-      first_landmarks[id] = given.quantity.landmarks()
+    if not first_quantities.has(id) {
+      first_quantities[id] = given.quantity
       idle.add(id)
-    } else if first_landmarks[id] != given.quantity.landmarks() {
+    } else if not given.quantity.has_same_landmarks(first_quantities[id]) {
       idle.swap_remove(id)
     }
   }

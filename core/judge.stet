@@ -119,7 +119,7 @@ fn measure_one_thing(observations: [Observation]) -> Bool {
 
 // An angle that's measured backward isn't a repeat, since its offset then works the other way.
 fn is_repeat(a: Observation, b: Observation) -> Bool {
-  separation(a.quantity, b.quantity) == 0.0 and a.quantity.landmarks() == b.quantity.landmarks()
+  separation(a.quantity, b.quantity) == 0.0 and a.quantity.has_same_landmarks(b.quantity)
 }
 
 // Whether the expected errors of the observations can explain what's left over at a fit.

@@ -4,16 +4,22 @@ import ./instruments { without_idle }
 import ./observation { Observation, Quantity, smallest_length }
 import ./plane { Point, distance }
 
-// Returns each landmark once. That takes quadratic time, so it's only for a few observations.
-pub fn landmarks_of(few: [Observation]) -> List<Point> {
+// Returns each observation's landmark, or an angle's two. One that they share is listed repeatedly.
+pub fn every_landmark(observations: [Observation]) -> List<Point> {
   var landmarks = List<Point>()
-  for given in few {
-    (first, second) = given.quantity.landmarks()
-    landmarks.push_unique(first)
-    landmarks.push_unique(second)
+  for given in observations {
+    landmarks.push(given.quantity.landmark())
+    if given.quantity is :angle(_, to) { landmarks.push(to) }
   }
 
   landmarks
+}
+
+// The same without repeats. That takes quadratic time, so it's only for a few observations.
+pub fn distinct_landmarks(few: [Observation]) -> List<Point> {
+  var distinct = List<Point>()
+  for landmark in every_landmark(few) { distinct.push_unique(landmark) }
+  distinct
 }
 
 // Returns the mean of the landmarks, other than an idle instrument's.

@@ -193,12 +193,26 @@ pub fn Observation.residual(self, position: Point) -> F64 {
   shortest_turn(shortest_turn(@value) - expected)
 }
 
-// Returns an angle's two landmarks, or any other quantity's one landmark twice.
+// Returns an angle's two landmarks, or any other quantity's one landmark twice. Programs that
+// import the package can call this, so it keeps that form.
 pub fn Quantity.landmarks(self) -> (Point, Point) {
   match self {
     :range(landmark) | :bearing_to(landmark) | :bearing_from(landmark) => (landmark, landmark)
     :angle(from, to) => (from, to)
   }
+}
+
+// Returns the one landmark of a range or a bearing, or the landmark that an angle is turned from.
+internal fn Quantity.landmark(self) -> Point {
+  match self {
+    :range(landmark) | :bearing_to(landmark) | :bearing_from(landmark) => landmark
+    :angle(from, _) => from
+  }
+}
+
+// An angle's landmarks have to be in the same order too.
+internal fn Quantity.has_same_landmarks(self, other: Quantity) -> Bool {
+  @landmarks() == other.landmarks()
 }
 
 pub fn Quantity.value_at(self, position: Point) -> F64 {

@@ -157,13 +157,13 @@ fn Offset.residual(self, given: Observation, position: Point) -> F64 {
   }
 
   base = @base.reading else return given.residual(position) - @excess
-  farther = extra_distance(position, given.quantity.landmarks().0, base.quantity.landmarks().0)
+  farther = extra_distance(position, given.quantity.landmark(), base.quantity.landmark())
   given.value - base.value - farther - @excess
 }
 
 fn Offset.residual_gradient(self, given: Observation, position: Point) -> Vector {
   // These cancel even on their landmark, where neither is finite.
-  if @base.reading is some(base) and base.quantity.landmarks() == given.quantity.landmarks() {
+  if @base.reading is some(base) and base.quantity.has_same_landmarks(given.quantity) {
     return -@gradient_excess
   }
 

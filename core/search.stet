@@ -2,7 +2,7 @@
 
 import ./fit { Fit, chi_square_at, refine, refine_in }
 import ./instruments { has_active_instrument, idle_instruments, without_idle }
-import ./layout { landmarks_of, scene_span, separation }
+import ./layout { distinct_landmarks, scene_span, separation }
 import ./locus { crossings, footholds, spirals }
 import ./observation { Observation }
 import ./offset { Offsets }
@@ -50,11 +50,11 @@ pub fn best_fits(
       crowd_spiral_size
     }
 
-    starts += spirals(landmarks_of(members), count)
-    sighted = landmarks_of(members.filter(member => member.quantity is not :range(_)))
+    starts += spirals(distinct_landmarks(members), count)
+    sighted = distinct_landmarks(members.filter(member => member.quantity is not :range(_)))
     starts += sighted.map(landmark => best_approach(observations, landmark, span))
     for own in own_panels(observations, seats) {
-      starts += spirals(landmarks_of(picked(observations, own)), own_spiral_size)
+      starts += spirals(distinct_landmarks(picked(observations, own)), own_spiral_size)
     }
   }
 
@@ -141,7 +141,7 @@ fn firmest_crossings(observations: [Observation], position: Point) -> List<Point
   }
 
   few = picked(observations, chosen)
-  fits = spirals(landmarks_of(few), crowd_spiral_size).filter_map(start => refine(few, start))
+  fits = spirals(distinct_landmarks(few), crowd_spiral_size).filter_map(start => refine(few, start))
   var places = List<Fit>()
   for fit in fits.sorted_by(fit => fit.chi_square) {
     if not places.any(better => is_same_place(few, better, fit)) { places.push(fit) }
@@ -223,7 +223,7 @@ fn own_panels(observations: [Observation], seats: [Int]) -> List<List<Int>> {
     .group_by(index => observations[index].instrument?.id)
     .map((_, own) => most_varied(observations, own, own_panel_size, given => given.sigma.powi(-2)))
     .filter(own => not own.all(index => seats.has(index)))
-    .filter(own => landmarks_of(picked(observations, own)).size > 1)
+    .filter(own => distinct_landmarks(picked(observations, own)).size > 1)
   panels.sort_by(own => least_blur(picked(observations, own)))
   panels.truncate(most_own_panels)
   panels

@@ -211,7 +211,7 @@ fn self_checking_instruments(observations: [Observation]) -> List<Instrument> {
 }
 
 fn unlike_the_first(readings: [Observation]) -> List<Observation> {
-  readings.filter(reading => reading.quantity.landmarks() != readings[0].quantity.landmarks())
+  readings.filter(reading => not reading.quantity.has_same_landmarks(readings[0].quantity))
 }
 
 // Whether observations with no unknown offset describe one line or circle. Two readings of one
@@ -261,15 +261,15 @@ fn as_one_range(ranges: [Observation], position: Point, sigmas: F64) -> Observat
   require not ranges.is_empty()
 
   // These are measured from the first landmark, so that the mean of its repeats is exact.
-  first = ranges[0].quantity.landmarks().0
-  offsets = ranges.map(range => (range.quantity.landmarks().0 - first, 1.0 / range.sigma.powi(2)))
+  first = ranges[0].quantity.landmark()
+  offsets = ranges.map(range => (range.quantity.landmark() - first, 1.0 / range.sigma.powi(2)))
   east = Spread.of(offsets.map(((offset, weight)) => (offset.x, weight)))
   north = Spread.of(offsets.map(((offset, weight)) => (offset.y, weight)))
   center = first + Vector { x: east.mean, y: north.mean }
   radius = distance(center, position)
 
   // A short tape among rough, distant beacons fits all the way round too, but it's a good position.
-  if ranges.any(range => distance(center, range.quantity.landmarks().0) > radius) { return none }
+  if ranges.any(range => distance(center, range.quantity.landmark()) > radius) { return none }
 
   are_landmarks_distinct = east.squares + north.squares > sigmas.powi(2)
   if are_landmarks_distinct and not fits_all_round(ranges, center, position, sigmas) { return none }

@@ -3,7 +3,7 @@
 
 import ./fit { Fit, floor_near }
 import ./instruments { without_idle }
-import ./layout { scene_center, scene_span }
+import ./layout { every_landmark, scene_center, scene_span }
 import ./observation { Observation }
 import ./plane { Point, distance }
 
@@ -96,10 +96,6 @@ fn landmark_near(landmarks: [Point], place: Fit, tolerance: F64) -> Point? {
   landmarks
     .filter(landmark => distance(landmark, place.position) <= tolerance)
     .min_by(landmark => distance(landmark, place.position))
-}
-
-fn every_landmark(observations: [Observation]) -> List<Point> {
-  observations.flat_map(given => [given.quantity.landmarks().0, given.quantity.landmarks().1])
 }
 
 pub fn Arm.places(self) -> List<Point> { @floor.map(place => place.position) }
