@@ -1,14 +1,8 @@
 // What can be measured, and what each measurement would read at a given position.
 
+part flaws
+
 import ./plane { Point, Vector, bearing, distance, shortest_turn }
-
-// Within these sizes, the products of squares that a fit needs can't overflow an F64.
-pub const largest_number = 1e30
-pub const smallest_length = 1e-30
-
-// An F64 has about 16 digits. If an expected error were a smaller share than this of the numbers
-// that it's about, rounding would look like a conflict.
-const finest_share = 1e-13
 
 pub type Quantity =
   | range(Point)         // The distance between the position and a landmark.
@@ -36,17 +30,17 @@ pub fn Observation.made_with(self, instrument: Instrument) -> Observation {
   Observation { ..self, instrument }
 }
 
-// Returns the same range, with an expected error that's its sigma plus this share of its length.
+// Returns the same range with a rate, which replaces any other. Its expected error is then
+// `sigma + rate × (size of the reading + offset_sigma) / 1,000,000`, where `offset_sigma` is its
+// instrument's, or 0 if there's none.
 pub fn Observation.with_rate(self, parts_per_million: F64) -> Observation {
   Observation { ..self, rate: parts_per_million }
 }
 
 // An offset can make a long range read as short or negative, which mustn't make it more precise.
 fn Observation.expected_error(self) -> F64 {
-  @error_over(@value.abs() + (@instrument?.offset_sigma else 0.0))
+  @sigma + @rate * (@value.abs() + (@instrument?.offset_sigma else 0.0)) / 1e6
 }
-
-fn Observation.error_over(self, length: F64) -> F64 { @sigma + @rate * length / 1e6 }
 
 // Returns the observations with each one's whole expected error as its sigma. The other modules in
 // this folder take them in that form, and never look at a rate.
@@ -65,123 +59,6 @@ pub spec fn worked_by_hand(observations: [Observation]) -> [Observation] {
       + given.rate * (given.value.abs() + (given.instrument?.offset_sigma else 0.0)) / 1_000_000.0,
     instrument: given.instrument,
   })
-}
-
-// Whether a rate leaves an observation counting for no more than its sigma says, and 0 changes
-// nothing.
-pub spec fn has_sound_error(given: Observation) -> Bool {
-  given.sigma <= given.expected_error() <= 1e30
-    and (given.rate != 0.0 or identical(given.expected_error(), given.sigma))
-}
-
-pub table Flaw      | description: Str {
-  out_of_range      | "has a number that isn't finite, or is beyond 1e30"
-  negative_distance | "has a negative distance"
-  sigma_too_small   | "has an expected error that isn't positive, or would be lost in rounding"
-  same_landmark     | "is an angle between two landmarks that are in the same place"
-  mixed_kinds       | "isn't the same kind of measurement as its instrument's first reading"
-  mixed_offsets     | "gives its instrument another offset sigma than its first reading does"
-  negative_rate     | "has a negative rate"
-  misplaced_rate    | "has a rate, which only a range can have"
-  unknown_distance  | "shares a wholly unknown offset with another reading, so neither can have a rate"
-}
-
-// Returns the reason that an observation can't be used, even by itself, if there is one.
-pub fn Observation.flaw(self) -> Flaw? {
-  claim if result is none { @value.is_finite() and @sigma.is_finite() and @sigma > 0.0 }
-  claim if result is none {
-    match @quantity {
-      :range(landmark) | :bearing_to(landmark) | :bearing_from(landmark) => landmark.is_finite()
-      :angle(from, to) => from.is_finite() and to.is_finite()
-    }
-  }
-
-  claim if result is none and @quantity is :range(_) and @instrument is none { @value >= 0.0 }
-  claim if result is none {
-    0.0 <= @rate <= 1e30 and (@rate == 0.0 or @quantity is :range(_))
-  }
-
-  claim (result == :misplaced_rate) == (@quantity is not :range(_) and @rate != 0.0)
-  claim (result == :negative_rate) == (@quantity is :range(_) and @rate < 0.0)
-
-  if @rate != 0.0 and @quantity is not :range(_) { return :misplaced_rate }
-  if @rate < 0.0 { return :negative_rate }
-
-  (first, second) = @quantity.landmarks()
-  numbers = [first.x, first.y, second.x, second.y, @value, @sigma, @rate, @error_over(@value.abs())]
-  if not numbers.all(number => number.abs() <= largest_number) { return :out_of_range }
-  if @quantity is :range(_) and @instrument is none and @value < 0.0 { return :negative_distance }
-
-  full_scale = if @quantity is :range(_) { first.length() + @value.abs() } else { 360.0 }
-  if is_negligible(@sigma, full_scale) { return :sigma_too_small }
-  if @quantity is :angle(_, _) and is_negligible(distance(first, second), first.length()) {
-    return :same_landmark
-  }
-
-  none
-}
-
-// The same, where `first` is any earlier reading that was its instrument's first.
-pub fn Observation.flaw_after(self, first: Observation?) -> Flaw? {
-  claim if result is none { @flaw() is none }
-  claim if result is none and @instrument?.offset_sigma is some(sigma) {
-    if first is some(earlier) {
-      earlier.instrument?.offset_sigma == sigma
-    } else {
-      sigma.is_finite() and sigma > 0.0
-    }
-  }
-
-  claim if result is none and first is some(earlier) {
-    match @quantity {
-      :range(_) => earlier.quantity is :range(_)
-      :bearing_to(_) | :bearing_from(_) => earlier.quantity is :bearing_to(_) | :bearing_from(_)
-      :angle(_, _) => earlier.quantity is :angle(_, _)
-    }
-  }
-
-  // No expected error depends on a wholly unknown offset that readings share.
-  claim if result is none and first is some(earlier) and @instrument is some(tool) {
-    tool.offset_sigma is not none or (@rate == 0.0 and earlier.rate == 0.0)
-  }
-
-  claim if result is none and (first?.instrument?.offset_sigma else 0.0) >= 0.0 {
-    has_sound_error(self)
-  }
-
-  if @flaw() is some(flaw) { return flaw }
-  if @instrument_flaw(first) is some(flaw) { return flaw }
-
-  // This comes last, so that a bad offset sigma is named for what it is.
-  if @expected_error() <= largest_number { none } else { :out_of_range }
-}
-
-fn Observation.instrument_flaw(self, first: Observation?) -> Flaw? {
-  if first is some(earlier) {
-    if @quantity.kind() != earlier.quantity.kind() { return :mixed_kinds }
-    if @instrument != earlier.instrument { return :mixed_offsets }
-
-    // Adding any amount to all of these readings mustn't change the fix, but with a rate it would.
-    has_rate = @rate != 0.0 or earlier.rate != 0.0
-    return if has_rate and @unknown_offset() is not none { :unknown_distance } else { none }
-  }
-
-  // An offset's sigma has the limits that the reading's own does, but it doesn't grow.
-  Observation { ..self, sigma: try @instrument?.offset_sigma, rate: 0.0 }.flaw()
-}
-
-type Kind = range | bearing | angle
-
-fn Quantity.kind(self) -> Kind {
-  match self {
-    :range(_) => :range
-    :bearing_to(_) | :bearing_from(_) => :bearing
-    :angle(_, _) => :angle
-  }
-}
-
-fn is_negligible(amount: F64, beside: F64) -> Bool {
-  amount < smallest_length or amount < beside * finest_share
 }
 
 // Returns what was measured, less what would be measured at `position`.
