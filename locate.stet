@@ -6,6 +6,7 @@
 
 pub module
 
+import ./core/ellipse
 import ./core/fit { misfit }
 import ./core/instruments { instruments }
 import ./core/judge
@@ -13,14 +14,13 @@ import ./core/observation
 import ./core/offset { Offsets }
 import ./core/plane
 import ./core/search
-import ./core/uncertainty
 
 pub type Point = plane.Point
 pub type Quantity = observation.Quantity
 pub type Instrument = observation.Instrument
 pub type Observation = observation.Observation
 pub type Flaw = observation.Flaw
-pub type Ellipse = uncertainty.Ellipse
+pub type Ellipse = ellipse.Ellipse
 pub type Probability = F64 where 0.0 < it < 1.0
 
 pub data Options {

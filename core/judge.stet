@@ -1,15 +1,16 @@
 // Decides which fits are plausible positions, and whether an observation has to be dropped.
 
 import ./chi_square { rise_at_confidence, tail_probability }
+import ./ellipse { Ellipse, error_ellipse, horizon }
+import ./far_fits { is_at_infinity, runs_off }
 import ./fit { Fit, misfit }
+import ./independence { is_dependent }
 import ./instruments { without_idle }
 import ./layout { separation }
 import ./observation { Observation }
+import ./offset_error { offset_sigmas }
 import ./plane { Point }
 import ./search { best_fits, best_fits_from, on_any_panel, usual_panel_size }
-import ./uncertainty {
-  Ellipse, error_ellipse, horizon, is_at_infinity, is_dependent, offset_sigmas, runs_off,
-}
 
 // Fits are judged by their 95% regions, whatever size of ellipse the caller wants drawn. This is
 // the radius of one, in standard deviations.

@@ -1,15 +1,9 @@
-import ./observation { Quantity }
-import ./scenes { at, exact, fit_near, observed, origin }
+import ./fit { chi_square_at }
+import ./scenes { at, fit_near, observed, origin }
 
 fn standard_ellipse(observations: [Observation], start: Point) -> Ellipse {
   error_ellipse(observations, fit_near(observations, start), 1.0)
     else panic("the ellipse is endless")
-}
-
-fn are_dependent(quantities: [Quantity], position: Point) -> Bool {
-  observations = quantities.map(quantity => exact(quantity, position))
-  fit = fit_near(observations, position)
-  is_dependent(observations, fit, fit, 2.0)
 }
 
 test "a range and a bearing to one landmark give the textbook ellipse" {
@@ -40,37 +34,6 @@ test "the ellipse of a tape and a compass holds the arc that they allow" {
   observations = [observed(:range(origin), 100.0, 0.001), observed(:bearing_from(origin), 0.0, 2.0)]
   ellipse = standard_ellipse(observations, at(0.0, 100.0))
   expect ellipse.contains(heading(1.5) * 100.0) and not ellipse.contains(heading(2.1) * 100.0)
-}
-
-test "observations of one line or circle are dependent" {
-  expect are_dependent([:range(origin), :range(origin)], at(3.0, 4.0))
-  expect are_dependent([:bearing_to(origin), :bearing_from(at(6.0, 8.0))], at(3.0, 4.0))
-  expect are_dependent([:bearing_to(origin), :angle(origin, at(-3.0, -4.0))], at(3.0, 4.0))
-
-  // All of these points are 5 from the origin.
-  left_angle = Quantity.angle(at(-5.0, 0.0), at(0.0, 5.0))
-  expect are_dependent([left_angle, :angle(at(0.0, 5.0), at(4.0, 3.0))], at(3.0, -4.0))
-  expect are_dependent([left_angle, :range(origin)], at(3.0, -4.0))
-}
-
-test "curves that cross or only touch are independent" {
-  expect not are_dependent([:bearing_to(origin), :bearing_to(at(1.0, 0.0))], at(0.0, 100.0))
-  expect not are_dependent([:range(origin), :range(at(6.0, 8.0))], at(3.0, 4.0))
-  expect not are_dependent([:range(origin), :bearing_to(at(5.0, 9.0))], at(5.0, 0.0))
-}
-
-test "a fit runs off if its angles are too small to tell from none" {
-  quantities: List<Quantity> = [:angle(origin, at(1.0, 0.0)), :angle(origin, at(0.0, 1.0))]
-  (position, is_too_far) = each((at(30.0, 40.0), false), (at(3000.0, 4000.0), true))
-  observations = quantities.map(quantity => exact(quantity, position))
-  expect runs_off(observations, fit_near(observations, position), 2.0) == is_too_far
-}
-
-test "a fit only runs off if it's over ten times the scene's span away" {
-  (spans, is_too_far) = each((9.9, false), (10.1, true))
-  position = heading(40.0) * spans
-  observations = [at(1.0, 0.0), at(0.0, 1.0)].map(end => exact(:angle(end, -end), position, 10.0))
-  expect runs_off(observations, fit_near(observations, position), 2.0) == is_too_far
 }
 
 test "the ellipse of a compass and a rough range holds the wedge that they allow" {

@@ -1,0 +1,110 @@
+// A fit's error ellipse, which is drawn to hold its confidence region.
+//
+// Throughout, `sigmas` is the radius of the confidence region, in standard deviations.
+
+import ./contour { Contour }
+import ./fit { Fit }
+import ./instruments { has_active_instrument, without_idle }
+import ./layout { scene_span }
+import ./observation { Observation, smallest_length }
+import ./plane { Point, bearing, heading }
+import ./spread { Spread }
+import ./valley { Arm, arms }
+
+// `bearing` is that of the major axis, in degrees from 0 up to 180.
+pub data Ellipse { center: Point, semi_major: F64, semi_minor: F64, bearing: F64 }
+
+pub fn Ellipse.contains(self, point: Point) -> Bool {
+  axis = heading(@bearing)
+  offset = point - @center
+  (axis.dot(offset) / @semi_major).hypot(axis.cross(offset) / @semi_minor) <= 1.0
+}
+
+// Returns the ellipse of the least squares covariance, with corrections that only matter where the
+// observations are far from linear across it. It's none if nothing bounds it.
+pub fn error_ellipse(observations: [Observation], fit: Fit, sigmas: F64) -> Ellipse? {
+  claim if result is some(ellipse) { identical(ellipse.center, fit.position) }
+
+  if has_active_instrument(observations) { return traced_ellipse(observations, fit, sigmas) }
+
+  contours = without_idle(observations).map(observation => Contour.of(observation, fit))
+  bend = Spread.of(contours.map(contour => (contour.blurred_curvature(sigmas), contour.weight)))
+  wobble = Spread.of(contours.map(contour => (contour.tilt_sigma, contour.weight)))
+
+  semi_major = half_length(observations, fit, bend, sigmas)
+  if not semi_major.is_finite() { return none }
+
+  // A long, thin region bows along a circle or fans out along a ray, and would leave a straight
+  // ellipse of the linear width.
+  linear_width = sigmas / fit.steep.stiffness.sqrt()
+  bow = bend.mean * semi_major.powi(2) / 2.0
+  fan = wobble.mean * semi_major
+  Ellipse.along(fit, semi_major, linear_width.hypot(bow).hypot(fan))
+}
+
+// Makes the same corrections where there are offsets, by measuring the region.
+fn traced_ellipse(observations: [Observation], fit: Fit, sigmas: F64) -> Ellipse? {
+  claim if result is some(ellipse) { identical(ellipse.center, fit.position) }
+
+  // A tiny region would be lost in rounding, so a larger one is measured and scaled down.
+  radius = max(sigmas, 0.5)
+  valley = arms(observations, fit, radius)
+  linear_width = radius / fit.steep.stiffness.sqrt()
+  semi_major = max(traced_length(valley, radius / fit.shallow.stiffness.sqrt()), linear_width)
+  if not semi_major.is_finite() { return none }
+
+  var bow = 0.0, fan = 0.0
+  for place in valley.flat_map(arm => arm.floor[1..]) {
+    // Beyond the ellipse's end, only the share that has built up by then counts.
+    offset = place.position - fit.position
+    share = min(semi_major / offset.length(), 1.0)
+    bow = max(bow, offset.dot(fit.steep.direction).abs() * share.powi(2))
+    fan = max(fan, (1.0 / place.steep.stiffness.sqrt() - linear_width / radius) * share)
+  }
+
+  scale = sigmas / radius
+  Ellipse.along(fit, semi_major * scale, linear_width.hypot(bow).hypot(fan) * scale)
+}
+
+// The linear length stands unless the valley is plainly shorter, as where curves only touch, or
+// plainly longer, as on the far side of a distant position.
+fn traced_length(valley: [Arm], linear_length: F64) -> F64 {
+  length = max(valley[0].length, valley[1].length)
+  reach = max(valley[0].reach, valley[1].reach)
+  max(min(linear_length, 1.2 * length), reach / 1.5)
+}
+
+fn Ellipse.along(fit: Fit, semi_major: F64, half_width: F64) -> Ellipse {
+  Ellipse {
+    center: fit.position,
+    semi_major,
+    semi_minor: min(half_width, semi_major),
+    bearing: bearing(Point.zero(), fit.shallow.direction).floor_mod(180.0),
+  }
+}
+
+// Returns a circle to draw for a region that nothing bounds. It reaches so far that the whole scene
+// is lost in rounding, which is about where an ellipse ends if only rounding bounds it.
+pub fn horizon(observations: [Observation], fit: Fit, sigmas: F64) -> Ellipse {
+  radius = sigmas * scene_span(observations) / F64.epsilon()
+  Ellipse { center: fit.position, semi_major: radius, semi_minor: radius, bearing: 0.0 }
+}
+
+// Where circles only touch, the linear ellipse is endless, but they soon curve apart.
+fn half_length(observations: [Observation], fit: Fit, bend: Spread, sigmas: F64) -> F64 {
+  linear_length = sigmas / fit.shallow.stiffness.sqrt()
+  var parting_length = max((2.0 * sigmas / bend.squares.sqrt()).sqrt(), smallest_length)
+
+  // That's too short beside a sighted landmark, where a sighting soon loses its weight. So it's
+  // only believed if chi-square really has risen at both ends.
+  while parting_length < linear_length {
+    end = fit.shallow.direction * parting_length
+    if [end, -end].all(offset => fit.rise_at(observations, offset) >= 0.7 * sigmas.powi(2)) {
+      return parting_length
+    }
+
+    parting_length *= 1.2
+  }
+
+  linear_length
+}
