@@ -1,88 +1,76 @@
 // Whether there are too few independent observations to fix a position.
+//
+// Observations have two ways to fix one, and they're dependent if they do neither:
+// - Their own lines and circles cross, by more than their errors can explain.
+// - An instrument's readings are compared with each other, which cancels its offset, and that
+//   leaves no whole curve fitting.
+//
+// Both are judged at a fit. The plainest case, that they all measure one thing, needs no fit.
 
 import ./contour { Contour }
 import ./fit { Fit, chi_square_at, refine }
 import ./instruments { without_idle }
+import ./layout { every_landmark, farthest, scene_center, scene_span, separation }
 import ./observation { Instrument, Observation }
 import ./offset { Offsets }
 import ./plane { Point, Vector, distance, heading }
 import ./spread { Spread }
-import ./valley { is_patch, is_whole_curve }
+import ./valley { arms }
 
-// Whether a whole curve fits, as far as the errors can tell. `best` is the best fit to the same
-// observations.
+// A patch is at most this many times as long as its field of landmarks.
+const longest_patch = 1.25
+
+// A patch that's as long as that field is at most this many times as long as it's wide. One that's
+// half that long may be twice as thin, and so on.
+const thinnest_patch = 4.0
+
+// `best` is the best fit to the same observations.
 pub fn is_dependent(observations: [Observation], fit: Fit, best: Fit, sigmas: F64) -> Bool {
+  not own_curves_cross(observations, fit, sigmas)
+    and not comparisons_fix_position(observations, fit, best, sigmas)
+}
+
+// Whether the observations are all repeats, however much they disagree. The one thing may be a
+// quantity, or if every offset is unknown, the gap between two quantities.
+pub fn measure_one_thing(observations: [Observation]) -> Bool {
+  active = without_idle(observations)
+  first = active.first() else return true
+  if active.all(other => separation(first.quantity, other.quantity) == 0.0) { return true }
+  if active.any(given => given.unknown_offset() is none) { return false }
+
+  others = active.filter(other => not is_repeat(first, other))
+  others.all(other => is_repeat(others[0], other))
+}
+
+// An angle that's measured backward isn't a repeat, since its offset then works the other way.
+fn is_repeat(a: Observation, b: Observation) -> Bool {
+  separation(a.quantity, b.quantity) == 0.0 and a.quantity.has_same_landmarks(b.quantity)
+}
+
+// The first way. Two readings of one instrument are told apart by their own errors, but two
+// instruments by their offsets' too. A reading with an unknown offset has no curve of its own.
+fn own_curves_cross(observations: [Observation], fit: Fit, sigmas: F64) -> Bool {
+  // Plain observations needn't be copied.
   if observations.all(given => given.instrument is none) {
-    return describe_one_curve(observations, fit, sigmas)
+    return not describe_one_curve(observations, fit, sigmas)
   }
 
   known = observations.filter(given => given.unknown_offset() is none)
-  if not are_alike(known, fit, sigmas) { return false }
-
-  // That takes an offset to be as doubtful as its sigma, but its own readings may say more.
-  active = without_idle(observations)
-  tools = self_checking_instruments(active)
-  if tools.is_empty() { return true }
-
-  // A valley that fits plainly worse than a patch is only another position.
-  is_plainly_worse = fit.chi_square > best.chi_square + sigmas.powi(2)
-  if is_plainly_worse and is_patch(observations, best, sigmas) { return false }
-
-  is_whole_curve(observations, fit, sigmas)
-    or tools.all(
-      tool => tool.offset_sigma is not none and is_curve_without_sigma(active, tool, fit, sigmas)
-    )
+  not describe_one_curve(blurred_by_offsets(known, fit.position), fit, sigmas)
+    or known
+      .group_by(given => given.instrument?.id)
+      .any((_, readings) => not describe_one_curve(readings, fit, sigmas))
 }
 
-// Whether a whole curve would fit if this instrument's offset were wholly unknown.
-fn is_curve_without_sigma(
-  observations: [Observation],
-  tool: Instrument,
-  fit: Fit,
-  sigmas: F64,
-) -> Bool {
-  unknown = Instrument { ..tool, offset_sigma: none }
-  freed = observations.map(given => if given.instrument == tool {
-    given.made_with(unknown)
-  } else {
-    given
-  })
-
-  refit = refine(freed, fit.position) else panic("a fit is never on a sighted landmark")
-  is_whole_curve(freed, refit, sigmas)
-}
-
-// Returns the instruments that have enough different readings to help fix a position, beside any
-// other observations, even if their offsets are wholly unknown.
-fn self_checking_instruments(observations: [Observation]) -> List<Instrument> {
-  observations.group_by(given => given.instrument?.id).filter_map((_, readings) => {
-    others = unlike_the_first(readings)
-    has_third = readings.size < observations.size or not unlike_the_first(others).is_empty()
-    if not others.is_empty() and has_third { readings[0].instrument } else { none }
-  })
-}
-
-fn unlike_the_first(readings: [Observation]) -> List<Observation> {
-  readings.filter(reading => not reading.quantity.has_same_landmarks(readings[0].quantity))
-}
-
-// Whether observations with no unknown offset describe one line or circle. Two readings of one
-// instrument are told apart by their own errors, but two instruments by their offsets' too.
-fn are_alike(known: [Observation], fit: Fit, sigmas: F64) -> Bool {
-  offsets = Offsets.at(known, fit.position)
-  loosened = known.map(given => {
+// Returns plain observations, where the mean of each instrument's is as doubtful as its offset.
+fn blurred_by_offsets(known: [Observation], position: Point) -> List<Observation> {
+  offsets = Offsets.at(known, position)
+  known.map(given => {
     instrument = given.instrument else return given
-
-    // This makes the mean of an instrument's readings as doubtful as its offset does.
     offset_sigma = instrument.offset_sigma else panic("its offset isn't unknown")
     looseness = offset_sigma * offsets.by_id[instrument.id].weight.sqrt()
     Observation { ..given, sigma: given.sigma * looseness, instrument: none }
   })
-
-  describe_one_curve(loosened, fit, sigmas)
-    and known
-      .group_by(given => given.instrument?.id)
-      .all((_, readings) => describe_one_curve(readings, fit, sigmas))
 }
 
 // Whether all the observations describe one line or circle, as far as their errors can tell. That
@@ -138,4 +126,118 @@ fn fits_all_round(ranges: [Observation], center: Point, position: Point, sigmas:
   }
 
   true
+}
+
+// The second way. There's no formula for the curves that comparisons leave, so this follows the
+// fit's valley.
+fn comparisons_fix_position(observations: [Observation], fit: Fit, best: Fit, sigmas: F64) -> Bool {
+  active = without_idle(observations)
+  comparable = self_checking_instruments(active)
+  if comparable.is_empty() { return false }
+  if is_outdone_by_patch(observations, fit, best, sigmas) { return true }
+
+  not is_whole_curve(observations, fit, sigmas)
+    and comparable.any(instrument => does_without_sigma(active, instrument, fit, sigmas))
+}
+
+// Returns the instruments that have enough different readings to help fix a position, beside any
+// other observations, even if their offsets are wholly unknown.
+fn self_checking_instruments(observations: [Observation]) -> List<Instrument> {
+  observations.group_by(given => given.instrument?.id).filter_map((_, readings) => {
+    others = unlike_the_first(readings)
+    has_third = readings.size < observations.size or not unlike_the_first(others).is_empty()
+    if not others.is_empty() and has_third { readings[0].instrument } else { none }
+  })
+}
+
+fn unlike_the_first(readings: [Observation]) -> List<Observation> {
+  readings.filter(reading => not reading.quantity.has_same_landmarks(readings[0].quantity))
+}
+
+// A valley that fits plainly worse than a patch is only another position, whatever its shape.
+fn is_outdone_by_patch(observations: [Observation], fit: Fit, best: Fit, sigmas: F64) -> Bool {
+  fit.chi_square > best.chi_square + sigmas.powi(2) and is_patch(observations, best, sigmas)
+}
+
+// Given that no whole curve fits, whether none would if this instrument's offset were wholly
+// unknown. Otherwise it's only the sigma that cuts the curve short, and the first way has judged
+// that.
+fn does_without_sigma(
+  observations: [Observation],
+  instrument: Instrument,
+  fit: Fit,
+  sigmas: F64,
+) -> Bool {
+  if instrument.offset_sigma is none { return true }
+
+  unknown = Instrument { ..instrument, offset_sigma: none }
+  freed = observations.map(given => {
+    if given.instrument == instrument { given.made_with(unknown) } else { given }
+  })
+
+  refit = refine(freed, fit.position) else panic("a fit is never on a sighted landmark")
+  not is_whole_curve(freed, refit, sigmas)
+}
+
+// Whether a fit's region holds the whole of the curve that it's on. Such a curve is a loop, or
+// only ends at a landmark or at infinity.
+fn is_whole_curve(observations: [Observation], fit: Fit, sigmas: F64) -> Bool {
+  if is_patch(observations, fit, sigmas) { return false }
+
+  valley = arms(observations, fit, sigmas)
+  if valley.any(arm => arm.is_loop_wider_than(2.0 * landmark_spread(observations))) { return true }
+
+  length = min(valley[0].length + valley[1].length, scene_span(observations))
+  active = without_idle(observations)
+  landmarks = every_landmark(active)
+
+  // The errors in ranges blur their end of a curve, but not so much that a blot could pass for one.
+  roughest =
+    active.filter(given => given.quantity is :range(_)).map(range => range.sigma).max() else 0.0
+  tolerance = max(length / 20.0, min(sigmas * roughest, length / 3.0))
+
+  ends = valley
+    .filter(arm => not arm.is_endless)
+    .map(arm => landmark_near(landmarks, arm.end(), tolerance))
+  if ends.has(none) { return false }
+
+  // A curve may double back round a second landmark, but a blot on one landmark isn't a curve.
+  ends.size < 2
+    or valley
+      .flat_map(arm => arm.floor)
+      .any(place => landmark_near(landmarks, place, tolerance) is some(other) and other != ends[0])
+}
+
+// Whether a fit's region is too short and wide to be a curve. Among close landmarks, even such a
+// patch ends near two of them.
+fn is_patch(observations: [Observation], fit: Fit, sigmas: F64) -> Bool {
+  valley = arms(observations, fit, sigmas)
+  if valley.any(arm => arm.is_endless) { return false }
+
+  // It's measured in the middle, since any region is thin beside a sighted landmark.
+  (start, end) = (valley[0].end().position, valley[1].end().position)
+  floor = valley.flat_map(arm => arm.floor)
+  middle = floor.max_by(
+    place => min(distance(place.position, start), distance(place.position, end))
+  ) else panic("an arm starts at its fit")
+  extent = farthest(floor.map(place => place.position), middle.position)
+  spread = landmark_spread(observations)
+
+  // A floor that's level is a curve, however soon landmarks cut it short.
+  half_length = max(extent, sigmas / middle.shallow.stiffness.sqrt())
+  half_width = sigmas / middle.steep.stiffness.sqrt()
+  extent < longest_patch * spread
+    and half_length / half_width < thinnest_patch * spread / half_length
+}
+
+// Returns how far the instruments' landmarks reach from their center.
+fn landmark_spread(observations: [Observation]) -> F64 {
+  readings = without_idle(observations).filter(given => given.instrument is not none)
+  farthest(every_landmark(readings), scene_center(readings))
+}
+
+fn landmark_near(landmarks: [Point], place: Fit, tolerance: F64) -> Point? {
+  landmarks
+    .filter(landmark => distance(landmark, place.position) <= tolerance)
+    .min_by(landmark => distance(landmark, place.position))
 }

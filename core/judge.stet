@@ -4,9 +4,7 @@ import ./chi_square { rise_at_confidence, tail_probability }
 import ./ellipse { Ellipse, error_ellipse, horizon }
 import ./far_fits { is_at_infinity, runs_off }
 import ./fit { Fit, misfit }
-import ./independence { is_dependent }
-import ./instruments { without_idle }
-import ./layout { separation }
+import ./independence { is_dependent, measure_one_thing }
 import ./observation { Observation }
 import ./offset_error { offset_sigmas }
 import ./plane { Point }
@@ -86,9 +84,7 @@ pub fn weigh(
     }
   }
 
-  if observations.size < 2 or measure_one_thing(without_idle(observations)) {
-    return :underdetermined
-  }
+  if observations.size < 2 or measure_one_thing(observations) { return :underdetermined }
 
   // The fits are all within the margin of the best, so once one passes, the others don't have to.
   margin = margin_at(false_alarm_rate)
@@ -106,21 +102,6 @@ pub fn weigh(
     )
     if candidates.is_empty() { :conflicting } else { :located(candidates) }
   }
-}
-
-// That thing may be a quantity, or if every offset is unknown, the gap between two quantities.
-fn measure_one_thing(observations: [Observation]) -> Bool {
-  first = observations.first() else return true
-  if observations.all(other => separation(first.quantity, other.quantity) == 0.0) { return true }
-  if observations.any(given => given.unknown_offset() is none) { return false }
-
-  others = observations.filter(other => not is_repeat(first, other))
-  others.all(other => is_repeat(others[0], other))
-}
-
-// An angle that's measured backward isn't a repeat, since its offset then works the other way.
-fn is_repeat(a: Observation, b: Observation) -> Bool {
-  separation(a.quantity, b.quantity) == 0.0 and a.quantity.has_same_landmarks(b.quantity)
 }
 
 // Whether the expected errors of the observations can explain what's left over at a fit.
@@ -239,7 +220,7 @@ fn pin_down(observations: [Observation], trials: [Trial]) -> List<Candidate> {
     Trial { fit, left_out } = trial
     used = without(observations, left_out)
     if is_at_infinity(used, fit) { continue }
-    if measure_one_thing(without_idle(used)) { return [] }
+    if measure_one_thing(used) { return [] }
     best = trials.first_where(other => other.left_out == left_out) else panic("this trial is one")
     if is_dependent(used, fit, best.fit, judging_sigmas) { return [] }
     if not runs_off(used, fit, judging_sigmas) { bounded_choices.push(left_out) }

@@ -70,3 +70,8 @@ pub fn separation(a: Quantity, b: Quantity) -> F64 {
     else => F64.infinity()
   }
 }
+
+// Returns the distance to the farthest of these points.
+pub fn farthest(points: [Point], from: Point) -> F64 {
+  points.map(point => distance(from, point)).max() else panic("there's a point")
+}

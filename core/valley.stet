@@ -3,19 +3,12 @@
 
 import ./fit { Fit, floor_near }
 import ./instruments { without_idle }
-import ./layout { every_landmark, scene_center, scene_span }
+import ./layout { every_landmark, farthest, scene_center, scene_span }
 import ./observation { Observation }
 import ./plane { Point, distance }
 
 // Most arms take under twenty steps. One that goes round in a loop would never finish.
 const most_steps = 200
-
-// A patch is at most this many times as long as its field of landmarks.
-const longest_patch = 1.25
-
-// A patch that's as long as that field is at most this many times as long as it's wide. One that's
-// half that long may be twice as thin, and so on.
-const thinnest_patch = 4.0
 
 // One half of a valley. `floor` leads from the fit to where chi-square has risen by the square of
 // the region's radius in sigmas.
@@ -31,79 +24,12 @@ pub fn arms(observations: [Observation], fit: Fit, sigmas: F64) -> List<Arm> {
   [1.0, -1.0].map(side => Arm.of(observations, fit, side, sigmas))
 }
 
-// Whether a fit's region holds the whole of the curve that it's on. Such a curve is a loop, or
-// only ends at a landmark or at infinity.
-pub fn is_whole_curve(observations: [Observation], fit: Fit, sigmas: F64) -> Bool {
-  if is_patch(observations, fit, sigmas) { return false }
-
-  valley = arms(observations, fit, sigmas)
-  if valley.any(arm => arm.is_loop_wider_than(2.0 * landmark_spread(observations))) { return true }
-
-  length = min(valley[0].length + valley[1].length, scene_span(observations))
-  active = without_idle(observations)
-  landmarks = every_landmark(active)
-
-  // The errors in ranges blur their end of a curve, but not so much that a blot could pass for one.
-  roughest =
-    active.filter(given => given.quantity is :range(_)).map(range => range.sigma).max() else 0.0
-  tolerance = max(length / 20.0, min(sigmas * roughest, length / 3.0))
-
-  ends = valley
-    .filter(arm => not arm.is_endless)
-    .map(arm => landmark_near(landmarks, arm.end(), tolerance))
-  if ends.has(none) { return false }
-
-  // A curve may double back round a second landmark, but a blot on one landmark isn't a curve.
-  ends.size < 2
-    or valley
-      .flat_map(arm => arm.floor)
-      .any(place => landmark_near(landmarks, place, tolerance) is some(other) and other != ends[0])
-}
-
-// Whether a fit's region is too short and wide to be a curve. Among close landmarks, even such a
-// patch ends near two of them.
-pub fn is_patch(observations: [Observation], fit: Fit, sigmas: F64) -> Bool {
-  valley = arms(observations, fit, sigmas)
-  if valley.any(arm => arm.is_endless) { return false }
-
-  // It's measured in the middle, since any region is thin beside a sighted landmark.
-  (start, end) = (valley[0].end().position, valley[1].end().position)
-  floor = valley.flat_map(arm => arm.floor)
-  middle = floor.max_by(
-    place => min(distance(place.position, start), distance(place.position, end))
-  ) else panic("an arm starts at its fit")
-  extent = farthest(floor.map(place => place.position), middle.position)
-  spread = landmark_spread(observations)
-
-  // A floor that's level is a curve, however soon landmarks cut it short.
-  half_length = max(extent, sigmas / middle.shallow.stiffness.sqrt())
-  half_width = sigmas / middle.steep.stiffness.sqrt()
-  extent < longest_patch * spread
-    and half_length / half_width < thinnest_patch * spread / half_length
-}
-
-// Returns how far the instruments' landmarks reach from their center.
-fn landmark_spread(observations: [Observation]) -> F64 {
-  readings = without_idle(observations).filter(given => given.instrument is not none)
-  farthest(every_landmark(readings), scene_center(readings))
-}
-
-fn farthest(points: [Point], from: Point) -> F64 {
-  points.map(point => distance(from, point)).max() else panic("there's a point")
-}
-
-fn landmark_near(landmarks: [Point], place: Fit, tolerance: F64) -> Point? {
-  landmarks
-    .filter(landmark => distance(landmark, place.position) <= tolerance)
-    .min_by(landmark => distance(landmark, place.position))
-}
-
 pub fn Arm.places(self) -> List<Point> { @floor.map(place => place.position) }
 
-fn Arm.end(self) -> Fit { @floor[@floor.size - 1] }
+pub fn Arm.end(self) -> Fit { @floor[@floor.size - 1] }
 
 // An arm that's many times longer than the ground that it covers has been going round and round.
-fn Arm.is_loop_wider_than(self, width: F64) -> Bool {
+pub fn Arm.is_loop_wider_than(self, width: F64) -> Bool {
   across = farthest(@places(), @floor[0].position)
   across > width and @length > 5.0 * across
 }
