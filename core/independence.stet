@@ -15,7 +15,7 @@ import ./observation { Instrument, Observation }
 import ./offset { Offsets }
 import ./plane { Point, Vector, distance, heading }
 import ./spread { Spread }
-import ./valley { arms }
+import ./valley { Arm, arms }
 
 // A patch is at most this many times as long as its field of landmarks.
 const longest_patch = 1.25
@@ -156,12 +156,12 @@ fn unlike_the_first(readings: [Observation]) -> List<Observation> {
 
 // A valley that fits plainly worse than a patch is only another position, whatever its shape.
 fn is_outdone_by_patch(observations: [Observation], fit: Fit, best: Fit, sigmas: F64) -> Bool {
-  fit.chi_square > best.chi_square + sigmas.powi(2) and is_patch(observations, best, sigmas)
+  fit.chi_square > best.chi_square + sigmas.powi(2)
+    and is_patch(observations, arms(observations, best, sigmas), sigmas)
 }
 
 // Given that no whole curve fits, whether none would if this instrument's offset were wholly
-// unknown. Otherwise it's only the sigma that cuts the curve short, and the first way has judged
-// that.
+// unknown. If one would, only the sigma cuts it short, which is for the first way to judge.
 fn does_without_sigma(
   observations: [Observation],
   instrument: Instrument,
@@ -182,11 +182,16 @@ fn does_without_sigma(
 // Whether a fit's region holds the whole of the curve that it's on. Such a curve is a loop, or
 // only ends at a landmark or at infinity.
 fn is_whole_curve(observations: [Observation], fit: Fit, sigmas: F64) -> Bool {
-  if is_patch(observations, fit, sigmas) { return false }
-
   valley = arms(observations, fit, sigmas)
-  if valley.any(arm => arm.is_loop_wider_than(2.0 * landmark_spread(observations))) { return true }
+  if is_patch(observations, valley, sigmas) { return false }
 
+  field_width = 2.0 * landmark_spread(observations)
+  valley.any(arm => arm.is_loop_wider_than(field_width))
+    or runs_end_to_end(observations, valley, sigmas)
+}
+
+// Whether each of a valley's arms reaches a landmark or infinity.
+fn runs_end_to_end(observations: [Observation], valley: [Arm], sigmas: F64) -> Bool {
   length = min(valley[0].length + valley[1].length, scene_span(observations))
   active = without_idle(observations)
   landmarks = every_landmark(active)
@@ -208,10 +213,9 @@ fn is_whole_curve(observations: [Observation], fit: Fit, sigmas: F64) -> Bool {
       .any(place => landmark_near(landmarks, place, tolerance) is some(other) and other != ends[0])
 }
 
-// Whether a fit's region is too short and wide to be a curve. Among close landmarks, even such a
-// patch ends near two of them.
-fn is_patch(observations: [Observation], fit: Fit, sigmas: F64) -> Bool {
-  valley = arms(observations, fit, sigmas)
+// Whether a valley is too short and wide to be a curve. Among close landmarks, even such a patch
+// ends near two of them.
+fn is_patch(observations: [Observation], valley: [Arm], sigmas: F64) -> Bool {
   if valley.any(arm => arm.is_endless) { return false }
 
   // It's measured in the middle, since any region is thin beside a sighted landmark.
