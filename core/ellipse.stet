@@ -11,6 +11,21 @@ import ./plane { Point, bearing, heading }
 import ./spread { Spread }
 import ./valley { Arm, arms }
 
+// The length at which touching curves part is only an estimate, so chi-square needn't have risen
+// all the way to the region's edge there. This share of that rise is enough to believe it.
+const least_rise_share = 0.7
+
+// An estimate that isn't believed grows by this factor, which is also the most that it overshoots.
+const parting_growth = 1.2
+
+// A smaller region than this, in standard deviations, would be lost in rounding if it were traced.
+const least_traced_radius = 0.5
+
+// No valley is quite its linear length. So an ellipse may be this many times as long as the valley,
+// and the valley may reach this many times as far as the ellipse, before the ellipse is changed.
+const longest_ellipse_per_valley = 1.2
+const longest_valley_per_ellipse = 1.5
+
 // `bearing` is that of the major axis, in degrees from 0 up to 180.
 pub data Ellipse { center: Point, semi_major: F64, semi_minor: F64, bearing: F64 }
 
@@ -46,8 +61,8 @@ pub fn error_ellipse(observations: [Observation], fit: Fit, sigmas: F64) -> Elli
 fn traced_ellipse(observations: [Observation], fit: Fit, sigmas: F64) -> Ellipse? {
   claim if result is some(ellipse) { identical(ellipse.center, fit.position) }
 
-  // A tiny region would be lost in rounding, so a larger one is measured and scaled down.
-  radius = max(sigmas, 0.5)
+  // For a tiny region, a larger one is measured and scaled down.
+  radius = max(sigmas, least_traced_radius)
   valley = arms(observations, fit, radius)
   linear_width = radius / fit.steep.stiffness.sqrt()
   semi_major = max(traced_length(valley, radius / fit.shallow.stiffness.sqrt()), linear_width)
@@ -71,7 +86,7 @@ fn traced_ellipse(observations: [Observation], fit: Fit, sigmas: F64) -> Ellipse
 fn traced_length(valley: [Arm], linear_length: F64) -> F64 {
   length = max(valley[0].length, valley[1].length)
   reach = max(valley[0].reach, valley[1].reach)
-  max(min(linear_length, 1.2 * length), reach / 1.5)
+  max(min(linear_length, longest_ellipse_per_valley * length), reach / longest_valley_per_ellipse)
 }
 
 fn Ellipse.along(fit: Fit, semi_major: F64, half_width: F64) -> Ellipse {
@@ -93,17 +108,21 @@ pub fn horizon(observations: [Observation], fit: Fit, sigmas: F64) -> Ellipse {
 // Where circles only touch, the linear ellipse is endless, but they soon curve apart.
 fn half_length(observations: [Observation], fit: Fit, bend: Spread, sigmas: F64) -> F64 {
   linear_length = sigmas / fit.shallow.stiffness.sqrt()
+
+  // Over a length t, a curve strays from its tangent by curvature × t² / 2.
   var parting_length = max((2.0 * sigmas / bend.squares.sqrt()).sqrt(), smallest_length)
 
   // That's too short beside a sighted landmark, where a sighting soon loses its weight. So it's
   // only believed if chi-square really has risen at both ends.
   while parting_length < linear_length {
     end = fit.shallow.direction * parting_length
-    if [end, -end].all(offset => fit.rise_at(observations, offset) >= 0.7 * sigmas.powi(2)) {
+    if [end, -end].all(
+      offset => fit.rise_at(observations, offset) >= least_rise_share * sigmas.powi(2)
+    ) {
       return parting_length
     }
 
-    parting_length *= 1.2
+    parting_length *= parting_growth
   }
 
   linear_length

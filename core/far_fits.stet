@@ -4,11 +4,14 @@ import ./fit { Fit }
 import ./layout { scene_center, scene_span }
 import ./observation { Observation }
 
+// A fit is far outside the scene if it's over this many of its spans away.
+const far_in_spans = 10.0
+
 // Whether a fit is far outside the scene and could as well be at any greater distance. From far
 // enough away all landmarks line up, so small angles always have such a fit.
 pub fn runs_off(observations: [Observation], fit: Fit, sigmas: F64) -> Bool {
   outward = fit.position - scene_center(observations)
-  outward.length() > 10.0 * scene_span(observations)
+  outward.length() > far_in_spans * scene_span(observations)
     and [1.0, 9.0, 1e6].all(factor => fit.rise_at(observations, outward * factor) <= sigmas.powi(2))
 }
 

@@ -24,6 +24,14 @@ const longest_patch = 1.25
 // half that long may be twice as thin, and so on.
 const thinnest_patch = 4.0
 
+// Errors stop a valley a little short of the landmark where its curve ends. So it counts as
+// reaching one if it's this many times as long as the gap.
+const length_per_gap = 20.0
+
+// Rough ranges may leave a wider gap, but only down to this ratio, or a blot could pass for a
+// curve.
+const least_length_per_gap = 3.0
+
 // `best` is the best fit to the same observations.
 pub fn is_dependent(observations: [Observation], fit: Fit, best: Fit, sigmas: F64) -> Bool {
   not own_curves_cross(observations, fit, sigmas)
@@ -196,10 +204,10 @@ fn runs_end_to_end(observations: [Observation], valley: [Arm], sigmas: F64) -> B
   active = without_idle(observations)
   landmarks = every_landmark(active)
 
-  // The errors in ranges blur their end of a curve, but not so much that a blot could pass for one.
+  // The errors in ranges blur their end of a curve.
   roughest =
     active.filter(given => given.quantity is :range(_)).map(range => range.sigma).max() else 0.0
-  tolerance = max(length / 20.0, min(sigmas * roughest, length / 3.0))
+  tolerance = max(length / length_per_gap, min(sigmas * roughest, length / least_length_per_gap))
 
   ends = valley
     .filter(arm => not arm.is_endless)

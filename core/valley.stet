@@ -10,6 +10,32 @@ import ./plane { Point, distance }
 // Most arms take under twenty steps. One that goes round in a loop would never finish.
 const most_steps = 200
 
+// An arm is endless once it reaches this many times the scene's span, or the fit's own distance.
+// From there the landmarks are all but one point, so going farther changes little.
+const endless_reach = 1000.0
+
+// The first stride is this share of the arm's linear length, so as to notice an early bend.
+const first_stride_share = 0.25
+
+// Strides grow while they stay in the region, so that a long arm takes few steps. They shrink
+// faster when they leave it, so as to close in on its end.
+const stride_growth = 2.0
+const stride_shrinkage = 4.0
+
+// A valley ends at a sighted landmark, which a long stride could leap. So a stride covers at most
+// this share of the way to one.
+const landmark_approach_share = 0.75
+
+// An arm has ended once it's this many strides long, since shorter ones would add next to nothing.
+const finest_strides_per_arm = 500.0
+
+// The floor is only found roughly, so chi-square has to fall by this much to show a ridge.
+const least_ridge_drop = 0.01
+
+// One lap of a circle is π times as long as it's wide, so an arm that's this many times as long as
+// the ground that it covers has been going round and round.
+const loop_length_per_width = 5.0
+
 // One half of a valley. `floor` leads from the fit to where chi-square has risen by the square of
 // the region's radius in sigmas.
 pub data Arm {
@@ -28,30 +54,30 @@ pub fn Arm.places(self) -> List<Point> { @floor.map(place => place.position) }
 
 pub fn Arm.end(self) -> Fit { @floor[@floor.size - 1] }
 
-// An arm that's many times longer than the ground that it covers has been going round and round.
 pub fn Arm.is_loop_wider_than(self, width: F64) -> Bool {
   across = farthest(@places(), @floor[0].position)
-  across > width and @length > 5.0 * across
+  across > width and @length > loop_length_per_width * across
 }
 
 fn Arm.of(observations: [Observation], fit: Fit, side: F64, sigmas: F64) -> Arm {
   span = scene_span(observations)
-  out_of_sight = 1000.0 * max(span, distance(fit.position, scene_center(observations)))
+  out_of_sight = endless_reach * max(span, distance(fit.position, scene_center(observations)))
   width = sigmas / fit.steep.stiffness.sqrt()
   sighted =
     every_landmark(without_idle(observations).filter(given => given.quantity is not :range(_)))
 
   var arm = Arm { floor: [fit] }, is_past_ridge = false
   var here = fit, ahead = fit.shallow.direction * side
-  var stride = min(sigmas / fit.shallow.stiffness.sqrt(), span) / 4.0
+  var stride = min(sigmas / fit.shallow.stiffness.sqrt(), span) * first_stride_share
   for _ in 0..most_steps {
-    // A valley ends at a sighted landmark, which a long stride could leap.
     for landmark in sighted {
       offset = landmark - here.position
-      if offset.dot(ahead) > 0.0 { stride = min(stride, 0.75 * offset.length()) }
+      if offset.dot(ahead) > 0.0 {
+        stride = min(stride, landmark_approach_share * offset.length())
+      }
     }
 
-    if stride < min(max(arm.length, width), span) / 500.0 { break }
+    if stride < min(max(arm.length, width), span) / finest_strides_per_arm { break }
 
     if floor_near(observations, here.position + ahead * stride, stride / 2.0) is some(there)
         and there.chi_square <= fit.chi_square + sigmas.powi(2) {
@@ -60,14 +86,14 @@ fn Arm.of(observations: [Observation], fit: Fit, side: F64, sigmas: F64) -> Arm 
       arm.length += step.length()
       reach = distance(fit.position, there.position)
       if reach > out_of_sight { return Arm { ..arm, reach: out_of_sight, is_endless: true } }
-      if there.chi_square < here.chi_square - 0.01 { is_past_ridge = true }
+      if there.chi_square < here.chi_square - least_ridge_drop { is_past_ridge = true }
       if not is_past_ridge { arm.reach = reach }
 
       ahead = there.shallow.direction * F64(1).copysign(there.shallow.direction.dot(step))
       here = there
-      stride *= 2.0
+      stride *= stride_growth
     } else {
-      stride /= 4.0
+      stride /= stride_shrinkage
     }
   }
 
