@@ -7,8 +7,9 @@ import ./fit { Fit, misfit }
 import ./independence { is_dependent, measure_one_thing }
 import ./observation { Observation }
 import ./offset_error { offset_sigmas }
+import ./panel { on_any_panel, usual_panel_size }
 import ./plane { Point }
-import ./search { best_fits, best_fits_from, on_any_panel, usual_panel_size }
+import ./search { best_fits, best_fits_from }
 
 // Fits are judged by their 95% regions, whatever size of ellipse the caller wants drawn. This is
 // the radius of one, in standard deviations.
