@@ -212,9 +212,16 @@ fn refuse_flaws(observations: [Observation]) fails InvalidObservation {
       (first_readings.get(id)?.instrument?.offset_sigma else 0.0) >= 0.0
     }
 
-    first = if given.instrument is some(tool) { first_readings.get(tool.id) } else { none }
+    first = if given.instrument is some(instrument) {
+      first_readings.get(instrument.id)
+    } else {
+      none
+    }
+
     if given.flaw_after(first) is some(flaw) { fail InvalidObservation { index, flaw } }
-    if first is none and given.instrument is some(tool) { first_readings[tool.id] = given }
+    if first is none and given.instrument is some(instrument) {
+      first_readings[instrument.id] = given
+    }
   }
 }
 
@@ -293,24 +300,26 @@ fn Fix.of(observations: [Observation], candidate: judge.Candidate, confidence: P
     }),
     left_out: candidate.left_out,
     chi_square: fit.chi_square,
-    offsets: instruments(observations).map(tool => Offset.of(tool, offsets, sigmas_by_id)),
+    offsets: instruments(observations)
+      .map(instrument => Offset.of(instrument, offsets, sigmas_by_id)),
   }
 }
 
-fn Offset.of(tool: Instrument, offsets: Offsets, sigmas_by_id: Map<Int, F64>) -> Offset {
-  if offsets.by_id.get(tool.id) is some(fitted) {
-    return Offset { instrument: tool, amount: fitted.amount(), sigma: sigmas_by_id[tool.id] }
+fn Offset.of(instrument: Instrument, offsets: Offsets, sigmas_by_id: Map<Int, F64>) -> Offset {
+  if offsets.by_id.get(instrument.id) is some(fitted) {
+    return Offset { instrument, amount: fitted.amount(), sigma: sigmas_by_id[instrument.id] }
   }
 
   // Its only reading was left out.
-  sigma = tool.offset_sigma else panic("the only reading of an unknown offset is never left out")
-  Offset { instrument: tool, amount: 0.0, sigma }
+  sigma =
+    instrument.offset_sigma else panic("the only reading of an unknown offset is never left out")
+  Offset { instrument, amount: 0.0, sigma }
 }
 
 spec fn flaw_at(observations: [Observation], index: Int) -> Flaw? {
   given = observations[index]
-  tool = given.instrument else return given.flaw_after(none)
-  given.flaw_after(first_reading(observations[..index], tool.id))
+  instrument = given.instrument else return given.flaw_after(none)
+  given.flaw_after(first_reading(observations[..index], instrument.id))
 }
 
 spec fn first_reading(observations: [Observation], id: Int) -> Observation? {

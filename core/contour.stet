@@ -50,9 +50,9 @@ pub fn Contour.of(observation: Observation, fit: Fit) -> Contour {
 
 // Returns a range's contour, allowing that it can't be told from a circle whose center or radius
 // differs by its error.
-pub fn Contour.of_loose_circle(range: Observation, fit: Fit, sigmas: F64) -> Contour {
+pub fn Contour.of_loose_circle(range: Observation, fit: Fit, region_radius: F64) -> Contour {
   // The allowance stops at half of the radius, or a tiny circle could pass for any curve at all.
-  share = min(range.sigma / range.value, 0.5 / sigmas)
+  share = min(range.sigma / range.value, 0.5 / region_radius)
   contour = Contour.of(range, fit)
   Contour {
     ..contour,
@@ -62,7 +62,7 @@ pub fn Contour.of_loose_circle(range: Observation, fit: Fit, sigmas: F64) -> Con
 }
 
 // A circle that's smaller than its own error is a blot, which bends no more sharply than its edge.
-pub fn Contour.blurred_curvature(self, sigmas: F64) -> F64 {
+pub fn Contour.blurred_curvature(self, region_radius: F64) -> F64 {
   if @weight == 0.0 { return 0.0 }
-  @curvature / (1.0 + @curvature.abs() * sigmas / @weight.sqrt())
+  @curvature / (1.0 + @curvature.abs() * region_radius / @weight.sqrt())
 }

@@ -9,10 +9,12 @@ const far_in_spans = 10.0
 
 // Whether a fit is far outside the scene and could as well be at any greater distance. From far
 // enough away all landmarks line up, so small angles always have such a fit.
-pub fn runs_off(observations: [Observation], fit: Fit, sigmas: F64) -> Bool {
+pub fn runs_off(observations: [Observation], fit: Fit, region_radius: F64) -> Bool {
   outward = fit.position - scene_center(observations)
   outward.length() > far_in_spans * scene_span(observations)
-    and [1.0, 9.0, 1e6].all(factor => fit.rise_at(observations, outward * factor) <= sigmas.powi(2))
+    and [1.0, 9.0, 1e6].all(
+      factor => fit.rise_at(observations, outward * factor) <= region_radius.powi(2)
+    )
 }
 
 // Whether a fit has run off so far that going farther makes no difference at all. Its position is

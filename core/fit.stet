@@ -3,7 +3,7 @@
 
 import ./layout { scene_span }
 import ./observation { Observation }
-import ./offset { Offset, Offsets }
+import ./offset { FittedOffset, Offsets }
 import ./plane { Point, Vector }
 
 // Most fits take under ten steps. One that's sliding off to infinity might never finish.
@@ -20,15 +20,15 @@ pub data Fit { position: Point, chi_square: F64, steep: Axis, shallow: Axis }
 // Moving by t in this direction adds `stiffness * t² - 2 * pull * t` to chi-square.
 pub data Axis { direction: Vector, stiffness: F64, pull: F64 }
 
-// Returns how much chi-square rises from a fit to the valley's floor at `offset` from it. The
+// Returns how much chi-square rises from a fit to the valley's floor one `step` from it. The
 // valley may curve, so its floor is looked for to either side.
-pub fn Fit.rise_at(self, observations: [Observation], offset: Vector) -> F64 {
-  sideways = offset.perpendicular().normalize_or_zero()
-  var position = @position + offset
+pub fn Fit.rise_at(self, observations: [Observation], step: Vector) -> F64 {
+  sideways = step.perpendicular().normalize_or_zero()
+  var position = @position + step
   var lowest = chi_square_at(observations, position)
   for _ in 0..4 {
     position += sideways
-      * Axis.of(rows_at(observations, position), sideways).best_step(offset.length())
+      * Axis.of(rows_at(observations, position), sideways).best_step(step.length())
     lowest = lowest.min_ignoring_nan(chi_square_at(observations, position))
   }
 
@@ -151,7 +151,7 @@ fn rows_with(observations: [Observation], offsets: Offsets) -> List<Row> {
 }
 
 // An offset that's unknown costs nothing.
-fn Row.of_offset(offset: Offset) -> Row {
+fn Row.of_offset(offset: FittedOffset) -> Row {
   sigma = offset.instrument.offset_sigma else return Row { gradient: Vector.zero(), residual: 0.0 }
   Row { gradient: offset.gradient() / sigma, residual: offset.amount() / sigma }
 }

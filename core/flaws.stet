@@ -81,8 +81,8 @@ pub fn Observation.flaw_after(self, first: Observation?) -> Flaw? {
   }
 
   // No expected error depends on a wholly unknown offset that readings share.
-  claim if result is none and first is some(earlier) and @instrument is some(tool) {
-    tool.offset_sigma is not none or (@rate == 0.0 and earlier.rate == 0.0)
+  claim if result is none and first is some(earlier) and @instrument is some(instrument) {
+    instrument.offset_sigma is not none or (@rate == 0.0 and earlier.rate == 0.0)
   }
 
   claim if result is none and (first?.instrument?.offset_sigma else 0.0) >= 0.0 {

@@ -13,7 +13,7 @@ import ./search { best_fits, best_fits_from }
 
 // Fits are judged by their 95% regions, whatever size of ellipse the caller wants drawn. This is
 // the radius of one, in standard deviations.
-const judging_sigmas = rise_at_confidence(0.95).sqrt()
+const judging_radius = rise_at_confidence(0.95).sqrt()
 
 // Two suspects tie if dropping them leaves chi-squares that are this close.
 const tie_width = 0.01
@@ -29,16 +29,16 @@ pub data Candidate { fit: Fit, ellipse: Ellipse, left_out: Int? }
 
 // Returns the ellipse that should hold the true position with this probability.
 pub fn Candidate.ellipse_at(self, observations: [Observation], confidence: F64) -> Ellipse {
-  sigmas = rise_at_confidence(confidence).sqrt()
-  if sigmas == judging_sigmas { return @ellipse }
+  region_radius = rise_at_confidence(confidence).sqrt()
+  if region_radius == judging_radius { return @ellipse }
   used = without(observations, @left_out)
-  error_ellipse(used, @fit, sigmas) else horizon(used, @fit, sigmas)
+  error_ellipse(used, @fit, region_radius) else horizon(used, @fit, region_radius)
 }
 
 // Returns the standard deviation of each offset that was fitted here, to the observations in
 // `used`.
 pub fn Candidate.sigmas_by_id(self, used: [Observation]) -> Map<Int, F64> {
-  offset_sigmas(used, @fit, @ellipse, judging_sigmas)
+  offset_sigmas(used, @fit, @ellipse, judging_radius)
 }
 
 // A fit that hasn't yet been found to be a position.
@@ -223,9 +223,9 @@ fn pin_down(observations: [Observation], trials: [Trial]) -> List<Candidate> {
     if is_at_infinity(used, fit) { continue }
     if measure_one_thing(used) { return [] }
     best = trials.first_where(other => other.left_out == left_out) else panic("this trial is one")
-    if is_dependent(used, fit, best.fit, judging_sigmas) { return [] }
-    if not runs_off(used, fit, judging_sigmas) { bounded_choices.push(left_out) }
-    ellipse = error_ellipse(used, fit, judging_sigmas) else return []
+    if is_dependent(used, fit, best.fit, judging_radius) { return [] }
+    if not runs_off(used, fit, judging_radius) { bounded_choices.push(left_out) }
+    ellipse = error_ellipse(used, fit, judging_radius) else return []
     candidates.push(Candidate { fit, ellipse, left_out })
   }
 
@@ -294,9 +294,9 @@ pub spec fn passes_test(
 spec fn unknown_offsets_in(observations: [Observation]) -> Int {
   last = observations.last() else return 0
   earlier = observations[..observations.size - 1]
-  is_new = last.instrument is some(tool)
-    and tool.offset_sigma is none
-    and not earlier.any(other => other.unknown_offset() == tool.id)
+  is_new = last.instrument is some(instrument)
+    and instrument.offset_sigma is none
+    and not earlier.any(other => other.unknown_offset() == instrument.id)
   unknown_offsets_in(earlier) + if is_new { 1 } else { 0 }
 }
 

@@ -56,9 +56,9 @@ fn intersect(a: Locus, b: Locus) -> [Point; 2] {
   // Measured from its anchor, a locus is the points q where curvature * |q|² / 2 = normal · q.
   // Canceling the two |q|² terms leaves the line through both crossings, across · q = level.
   ratio = if round.curvature == 0.0 { 0.0 } else { flat.curvature / round.curvature }
-  offset = flat.anchor - round.anchor
-  across = offset * flat.curvature + flat.normal - round.normal * ratio
-  level = flat.curvature * offset.length_squared() / 2.0 + flat.normal.dot(offset)
+  gap = flat.anchor - round.anchor
+  across = gap * flat.curvature + flat.normal - round.normal * ratio
+  level = flat.curvature * gap.length_squared() / 2.0 + flat.normal.dot(gap)
   foot = across * (level / across.length_squared())
   along = across.perpendicular() / across.length()
 

@@ -112,8 +112,8 @@ pub fn Quantity.gradient_at(self, position: Point) -> Vector {
   }
 }
 
-fn bearing_gradient(offset: Vector) -> Vector {
-  Vector { x: offset.y, y: -offset.x } * (1.0 / offset.length_squared()).to_degrees()
+fn bearing_gradient(outward: Vector) -> Vector {
+  Vector { x: outward.y, y: -outward.x } * (1.0 / outward.length_squared()).to_degrees()
 }
 
 // Returns the id of the observation's instrument, if its offset is wholly unknown.

@@ -5,11 +5,11 @@ import ./observation { Instrument, Observation }
 import ./plane { Point, Vector, distance, shortest_turn }
 
 // `by_id` has each instrument that has a reading, in the order of their first ones.
-pub data Offsets { position: Point, by_id: Map<Int, Offset> }
+pub data Offsets { position: Point, by_id: Map<Int, FittedOffset> }
 
 // An offset is kept as its `excess` over the base's residual, and each reading is compared with the
 // base directly. Otherwise a large offset, or a distant position, would round their gaps away.
-pub data Offset {
+pub data FittedOffset {
   instrument: Instrument,
   is_turn: Bool,
   base: Base,
@@ -30,10 +30,10 @@ pub fn Offsets.at(observations: [Observation], position: Point) -> Offsets {
   claim identical(result.position, position)
   claim if observations.all(given => given.instrument is none) { result.by_id.is_empty() }
 
-  var by_id = Map<Int, Offset>()
+  var by_id = Map<Int, FittedOffset>()
   for given in observations {
     instrument = given.instrument else continue
-    edit offset = by_id.get_or_insert_by(instrument.id, () => Offset {
+    edit offset = by_id.get_or_insert_by(instrument.id, () => FittedOffset {
       instrument,
       is_turn: given.quantity is not :range(_),
       base: Base.of_zero(instrument.offset_sigma else F64.infinity()),
@@ -141,17 +141,19 @@ pub fn Offsets.drifts(self, observations: [Observation], places: [Point]) -> Map
   widest
 }
 
-fn Offsets.of(self, given: Observation) -> read Offset? { @by_id.get(try given.instrument?.id) }
+fn Offsets.of(self, given: Observation) -> read FittedOffset? {
+  @by_id.get(try given.instrument?.id)
+}
 
 // Returns the offset as a length, or in degrees from -180 to 180.
-pub fn Offset.amount(self) -> F64 {
+pub fn FittedOffset.amount(self) -> F64 {
   if @is_turn { shortest_turn(@base.residual + @excess) } else { @base.residual + @excess }
 }
 
 // Returns how fast the offset falls as the position moves.
-pub fn Offset.gradient(self) -> Vector { @base.gradient + @gradient_excess }
+pub fn FittedOffset.gradient(self) -> Vector { @base.gradient + @gradient_excess }
 
-fn Offset.residual(self, given: Observation, position: Point) -> F64 {
+fn FittedOffset.residual(self, given: Observation, position: Point) -> F64 {
   if @is_turn {
     return shortest_turn(given.residual(position) - @base.residual - @excess)
   }
@@ -161,7 +163,7 @@ fn Offset.residual(self, given: Observation, position: Point) -> F64 {
   given.value - base.value - farther - @excess
 }
 
-fn Offset.residual_gradient(self, given: Observation, position: Point) -> Vector {
+fn FittedOffset.residual_gradient(self, given: Observation, position: Point) -> Vector {
   // These cancel even on their landmark, where neither is finite.
   if @base.reading is some(base) and base.quantity.has_same_landmarks(given.quantity) {
     return -@gradient_excess
@@ -176,8 +178,8 @@ fn extra_distance(from: Point, a: Point, b: Point) -> F64 {
   (a - b).dot((a - from) + (b - from)) / (distance(from, a) + distance(from, b))
 }
 
-spec fn are_all_in(observations: [Observation], by_id: Map<Int, Offset>) -> Bool {
+spec fn are_all_in(observations: [Observation], by_id: Map<Int, FittedOffset>) -> Bool {
   every given in observations {
-    if given.instrument is some(tool) { by_id.has(tool.id) }
+    if given.instrument is some(instrument) { by_id.has(instrument.id) }
   }
 }

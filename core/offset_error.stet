@@ -8,17 +8,17 @@ import ./plane { Point, heading }
 import ./valley { arms }
 
 // Returns the standard deviation of each of a fit's offsets, by its instrument's id, allowing for
-// the doubt in the position. `ellipse` is the fit's own.
+// the doubt in the position. `ellipse` is the fit's own, and was drawn at `region_radius`.
 pub fn offset_sigmas(
   observations: [Observation],
   fit: Fit,
   ellipse: Ellipse,
-  sigmas: F64,
+  region_radius: F64,
 ) -> Map<Int, F64> {
   offsets = Offsets.at(observations, fit.position)
   if offsets.by_id.is_empty() { return Map() }
 
-  floor = arms(observations, fit, sigmas).flat_map(arm => arm.places())
+  floor = arms(observations, fit, region_radius).flat_map(arm => arm.places())
   valley_drifts = offsets.drifts(observations, floor)
   ellipse_drifts = offsets.drifts(observations, plausible_places(observations, fit, ellipse))
   Map.of_pairs(offsets.by_id.map((id, offset) => {
@@ -27,9 +27,9 @@ pub fn offset_sigmas(
     if not slope.is_finite() { return (id, 180.0) }
 
     across = slope.dot(fit.steep.direction) / fit.steep.stiffness.sqrt()
-    along = if ellipse.semi_major < sigmas / fit.shallow.stiffness.sqrt() {
+    along = if ellipse.semi_major < region_radius / fit.shallow.stiffness.sqrt() {
       // The ellipse was cut short, as where curves only touch, so the slope can't be trusted.
-      valley_drifts[id] / sigmas
+      valley_drifts[id] / region_radius
     } else {
       slope.dot(fit.shallow.direction) / fit.shallow.stiffness.sqrt()
     }

@@ -144,9 +144,9 @@ pub fn grid_scene(edit rng: Rng, count: Size) -> Scene {
 
 fn grid_point(edit rng: Rng) -> Point { at(F64(rng.below(3)), F64(rng.below(3))) * 20.0 }
 
-pub type Tool = receiver | compass | sextant
+pub type InstrumentKind = receiver | compass | sextant
 
-pub fn Tool.quantity(self, edit rng: Rng) -> Quantity {
+pub fn InstrumentKind.quantity(self, edit rng: Rng) -> Quantity {
   landmark = random_point(edit rng)
   match self {
     :receiver => :range(landmark)
@@ -156,7 +156,7 @@ pub fn Tool.quantity(self, edit rng: Rng) -> Quantity {
 }
 
 // Only a sextant uses the `other` landmark.
-pub fn Tool.aimed_at(self, landmark: Point, other: Point) -> Quantity {
+pub fn InstrumentKind.aimed_at(self, landmark: Point, other: Point) -> Quantity {
   match self {
     :receiver => :range(landmark)
     :compass => :bearing_to(landmark)
@@ -165,7 +165,13 @@ pub fn Tool.aimed_at(self, landmark: Point, other: Point) -> Quantity {
 }
 
 // Adds noisy readings of a new instrument, and returns its true offset.
-pub fn Scene.measure(edit self, edit rng: Rng, tool: Tool, offset_sigma: F64?, count: Size) -> F64 {
+pub fn Scene.measure(
+  edit self,
+  edit rng: Rng,
+  kind: InstrumentKind,
+  offset_sigma: F64?,
+  count: Size,
+) -> F64 {
   instrument = Instrument { id: @observations.size, offset_sigma }
   offset = if offset_sigma is some(sigma) {
     sigma * rng.normal()
@@ -174,7 +180,7 @@ pub fn Scene.measure(edit self, edit rng: Rng, tool: Tool, offset_sigma: F64?, c
   }
 
   for _ in 0..count {
-    quantity = tool.quantity(edit rng)
+    quantity = kind.quantity(edit rng)
     var reading = noisy(edit rng, quantity, @truth).made_with(instrument)
     reading.value += offset
     @observations.push(reading)
@@ -188,11 +194,11 @@ pub fn instrument_scene(edit rng: Rng, spare: Size) -> Scene {
   var scene = random_scene(edit rng, rng.below(2))
   var wanted = 2 + spare - scene.observations.size
   while wanted > 0 {
-    (tool, count) = (Tool.all[rng.below(3)], 1 + rng.below(wanted))
+    (kind, count) = (InstrumentKind.all[rng.below(3)], 1 + rng.below(wanted))
     _ = if rng.chance(0.6) {
-      scene.measure(edit rng, tool, none, count + 1)
+      scene.measure(edit rng, kind, none, count + 1)
     } else {
-      scene.measure(edit rng, tool, F64(10).pow(2.0 * rng.float() - 1.0), count)
+      scene.measure(edit rng, kind, F64(10).pow(2.0 * rng.float() - 1.0), count)
     }
 
     wanted -= count

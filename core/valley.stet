@@ -37,7 +37,7 @@ const least_ridge_drop = 0.01
 const loop_length_per_width = 5.0
 
 // One half of a valley. `floor` leads from the fit to where chi-square has risen by the square of
-// the region's radius in sigmas.
+// `region_radius`.
 pub data Arm {
   floor: List<Fit>,
   length: F64 = 0.0,  // This is measured along the floor.
@@ -46,8 +46,8 @@ pub data Arm {
   is_endless: Bool = false,
 }
 
-pub fn arms(observations: [Observation], fit: Fit, sigmas: F64) -> List<Arm> {
-  [1.0, -1.0].map(side => Arm.of(observations, fit, side, sigmas))
+pub fn arms(observations: [Observation], fit: Fit, region_radius: F64) -> List<Arm> {
+  [1.0, -1.0].map(side => Arm.of(observations, fit, side, region_radius))
 }
 
 pub fn Arm.places(self) -> List<Point> { @floor.map(place => place.position) }
@@ -59,28 +59,26 @@ pub fn Arm.is_loop_wider_than(self, width: F64) -> Bool {
   across > width and @length > loop_length_per_width * across
 }
 
-fn Arm.of(observations: [Observation], fit: Fit, side: F64, sigmas: F64) -> Arm {
+fn Arm.of(observations: [Observation], fit: Fit, side: F64, region_radius: F64) -> Arm {
   span = scene_span(observations)
   out_of_sight = endless_reach * max(span, distance(fit.position, scene_center(observations)))
-  width = sigmas / fit.steep.stiffness.sqrt()
+  width = region_radius / fit.steep.stiffness.sqrt()
   sighted =
     every_landmark(without_idle(observations).filter(given => given.quantity is not :range(_)))
 
   var arm = Arm { floor: [fit] }, is_past_ridge = false
   var here = fit, ahead = fit.shallow.direction * side
-  var stride = min(sigmas / fit.shallow.stiffness.sqrt(), span) * first_stride_share
+  var stride = min(region_radius / fit.shallow.stiffness.sqrt(), span) * first_stride_share
   for _ in 0..most_steps {
     for landmark in sighted {
-      offset = landmark - here.position
-      if offset.dot(ahead) > 0.0 {
-        stride = min(stride, landmark_approach_share * offset.length())
-      }
+      gap = landmark - here.position
+      if gap.dot(ahead) > 0.0 { stride = min(stride, landmark_approach_share * gap.length()) }
     }
 
     if stride < min(max(arm.length, width), span) / finest_strides_per_arm { break }
 
     if floor_near(observations, here.position + ahead * stride, stride / 2.0) is some(there)
-        and there.chi_square <= fit.chi_square + sigmas.powi(2) {
+        and there.chi_square <= fit.chi_square + region_radius.powi(2) {
       step = there.position - here.position
       arm.floor.push(there)
       arm.length += step.length()

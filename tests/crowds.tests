@@ -4,7 +4,7 @@ import random { Rng }
 import ../core/chi_square { tail_probability }
 import ../core/fit { chi_square_at }
 import ../core/plane { heading }
-import ../core/scenes { Tool, are_at, exact, random_point, ranges, true_chi_square }
+import ../core/scenes { InstrumentKind, are_at, exact, random_point, ranges, true_chi_square }
 import ../locate { Instrument, Observation, Point, instrument, point, range, solve }
 import ./reports { holds, is_taken_for_conflict, only_fix, positions }
 
@@ -122,7 +122,7 @@ test "rough, distant beacons get no sound reading blamed, in either order" {
 // Returns noisy readings, made at the origin, of landmarks up to `reach` away along each axis.
 fn sound_readings(
   edit rng: Rng,
-  tool: Tool,
+  kind: InstrumentKind,
   count: Size,
   reach: F64,
   sigma: F64,
@@ -130,16 +130,16 @@ fn sound_readings(
   List.filled_by(count, _ => {
     (landmark, other) =
       (random_point(edit rng) * (reach / 100.0), random_point(edit rng) * (reach / 100.0))
-    var reading = exact(tool.aimed_at(landmark, other), Point.zero(), sigma)
+    var reading = exact(kind.aimed_at(landmark, other), Point.zero(), sigma)
     reading.value += sigma * rng.normal()
-    if tool is :receiver { reading.value = reading.value.abs() }
+    if kind is :receiver { reading.value = reading.value.abs() }
     reading
   })
 }
 
 // Returns an instrument's precise readings of close landmarks, and then a crowd of rough ones of
 // distant landmarks, which may be plain or have an instrument of their own.
-fn precise_among_rough(edit rng: Rng, tool: Tool, count: Size) -> List<Observation> {
+fn precise_among_rough(edit rng: Rng, kind: InstrumentKind, count: Size) -> List<Observation> {
   own = instrument(1, if rng.chance(0.8) { none } else { 100.0 })
   other: Instrument? = if rng.chance(0.8) { none } else { instrument(2, none) }
   (crowd_size, reach) = (rng.between(7, 10), F64(10).pow(2.7 + rng.float()))
@@ -149,16 +149,17 @@ fn precise_among_rough(edit rng: Rng, tool: Tool, count: Size) -> List<Observati
     sound_readings(edit rng, :compass, crowd_size, reach, 5.0)
   }
 
-  sound_readings(edit rng, tool, count, 20.0, 0.02).map(reading => reading.made_with(own))
+  sound_readings(edit rng, kind, count, 20.0, 0.02).map(reading => reading.made_with(own))
     + rough.map(reading => Observation { ..reading, instrument: other })
 }
 
 test "any mix of rough and precise readings that agree gets its best fit, and no blame" {
   set_time_limit(120s)
-  (tool, rounds) = each((Tool.receiver, 200), (Tool.compass, 30), (Tool.sextant, 30))
+  (kind, rounds) =
+    each((InstrumentKind.receiver, 200), (InstrumentKind.compass, 30), (InstrumentKind.sextant, 30))
   var rng = random.new(1)
   for round in 0..rounds {
-    var observations = precise_among_rough(edit rng, tool, 3 + round % 3)
+    var observations = precise_among_rough(edit rng, kind, 3 + round % 3)
     rng.shuffle(edit observations)
     at_truth = chi_square_at(observations, Point.zero())
     if tail_probability(at_truth, observations.size - 4) < 0.001 { continue }

@@ -3,7 +3,8 @@
 import random
 import ../core/plane { heading, shortest_turn }
 import ../core/scenes {
-  Scene, Tool, exact, instrument_scene, observed, random_point, random_scene, true_residual,
+  InstrumentKind, Scene, exact, instrument_scene, observed, random_point, random_scene,
+  true_residual,
 }
 import ../locate { Fix, Observation, Offset, Options, Point, instrument, solve }
 import ./reports { holds, is_taken_for_conflict, positions }
@@ -30,7 +31,7 @@ test "a lone reading with an unknown offset changes nothing else in any report" 
     }
 
     if has_blunder { _ = scene.blunder(edit rng) }
-    lone = observed(Tool.all[round % 3].quantity(edit rng), 1e6 * rng.normal())
+    lone = observed(InstrumentKind.all[round % 3].quantity(edit rng), 1e6 * rng.normal())
       .made_with(instrument(-1, none))
 
     (before, after) = (solve(scene.observations), solve([lone] + scene.observations))
@@ -56,11 +57,11 @@ test "an ellipse holds the true position 95% of the time, with any mix of instru
 // The bounds are about three standard deviations from 95% and 68% of 150.
 test "an ellipse holds the true position, and a sigma the true offset, as often as they promise" {
   set_time_limit(120s)
-  (tool, offset_sigma) = (each(Tool.all), each<F64?>(none, 4.0))
+  (kind, offset_sigma) = (each(InstrumentKind.all), each<F64?>(none, 4.0))
   var rng = random.new(1), held = 0, offsets_held = 0
   for _ in 0..150 {
     var scene = random_scene(edit rng, 0)
-    offset = scene.measure(edit rng, tool, offset_sigma, 4)
+    offset = scene.measure(edit rng, kind, offset_sigma, 4)
     fix = solve(scene.observations).verdict
         .fixes()
         .first_where(fix => fix.ellipse.contains(scene.truth))
@@ -92,14 +93,18 @@ test "a receiver's ellipse holds the true position from outside its beacons" {
 // Normal errors alone would put about 1 in 400 beyond three sigmas.
 test "where an ellipse holds the true position, the true offset is within three sigmas" {
   set_time_limit(120s)
-  (tool, rounds) = each((Tool.receiver, 200), (Tool.compass, 100), (Tool.sextant, 50))
+  (kind, rounds) = each(
+    (InstrumentKind.receiver, 200),
+    (InstrumentKind.compass, 100),
+    (InstrumentKind.sextant, 50),
+  )
   var rng = random.new(1), held = 0, missed = 0
   for round in 0..rounds {
     truth = heading(360.0 * rng.float()) * (100.0 + 300.0 * rng.float())
     own = instrument(1, if round % 3 == 0 { 100.0 } else { none })
     offset = 30.0 * rng.normal()
     observations = List.filled_by(3, index => {
-      var given = exact(tool.quantity(edit rng), truth, 1.0)
+      var given = exact(kind.quantity(edit rng), truth, 1.0)
       given.value += rng.normal()
       if index == 0 and round % 4 == 0 { return given }
       Observation { ..given, value: given.value + offset, instrument: own }
@@ -108,7 +113,7 @@ test "where an ellipse holds the true position, the true offset is within three 
     for fix in solve(observations).verdict.fixes().filter(found => found.ellipse.contains(truth)) {
       held += 1
       error = fix.offsets[0].amount - offset
-      size = (if tool is :receiver { error } else { shortest_turn(error) }).abs()
+      size = (if kind is :receiver { error } else { shortest_turn(error) }).abs()
       if size > 3.0 * fix.offsets[0].sigma { missed += 1 }
     }
   }
@@ -125,11 +130,11 @@ fn is_same_fix(a: Fix, b: Fix) -> Bool {
 }
 
 test "adding to every reading of an unknown offset changes that offset and nothing else" {
-  (tool, has_blunder) = (each(Tool.all), each(false, true))
+  (kind, has_blunder) = (each(InstrumentKind.all), each(false, true))
   var rng = random.new(1)
   for _ in 0..12 {
     var scene = random_scene(edit rng, rng.below(2))
-    _ = scene.measure(edit rng, tool, none, rng.between(3, 4))
+    _ = scene.measure(edit rng, kind, none, rng.between(3, 4))
     if has_blunder { _ = scene.blunder(edit rng) }
     added = F64(10).pow(7.0 * rng.float()) * rng.normal()
     shifted = scene.observations.map(given => {
@@ -150,7 +155,7 @@ test "adding to every reading of an unknown offset changes that offset and nothi
         is_same_fix(fix, old_fix)
           and fix.left_out == old_fix.left_out
           and (offset.sigma / old_offset.sigma).is_near(1.0, 1e-3)
-          and (if tool is :receiver { surplus } else { shortest_turn(surplus) }).abs()
+          and (if kind is :receiver { surplus } else { shortest_turn(surplus) }).abs()
             < 1e-3 * offset.sigma
       })
     }

@@ -64,8 +64,8 @@ test "noisy ranges to landmarks along any line give both mirror images" (seed: u
 
   fixes = solve(observations, locate.Options { false_alarm_rate: 1e-12 }).verdict.fixes()
   expect fixes.size == 2
-  offset = fixes[0].position - base
-  expect are_at([fixes[1].position], [base + along * (2.0 * offset.dot(along)) - offset], 1e-4)
+  outward = fixes[0].position - base
+  expect are_at([fixes[1].position], [base + along * (2.0 * outward.dot(along)) - outward], 1e-4)
 }
 
 test "a blunder is usually rejected, and a sound observation isn't rejected in its place" {

@@ -52,8 +52,8 @@ test "a negative range's expected error has to be more than rounding too" {
 }
 
 test "a reading of another kind than its instrument's first is refused" {
-  tool = instrument(1, each<F64?>(none, 2.0))
-  kinds = one_of_each_kind().map(quantity => exact(quantity, origin).made_with(tool))
+  own = instrument(1, each<F64?>(none, 2.0))
+  kinds = one_of_each_kind().map(quantity => exact(quantity, origin).made_with(own))
   (first, second) = (each(0..4), each(0..4))
   observations = [range(origin, 5.0, 0.1), kinds[first], kinds[second]]
 

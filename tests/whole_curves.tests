@@ -3,7 +3,7 @@
 import random { Rng }
 import ../core/fit { chi_square_at }
 import ../core/plane { heading }
-import ../core/scenes { Tool, are_at, bearings, exact, origin, random_point }
+import ../core/scenes { InstrumentKind, are_at, bearings, exact, origin, random_point }
 import ../locate { Observation, Point, Quantity, bearing_to, instrument, point, range, solve }
 import ./reports { is_found_at, is_underdetermined, only_fix }
 
@@ -139,14 +139,17 @@ fn are_confined(observations: [Observation], truth: Point, radius: F64) -> Bool 
 
 test "readings that only fit a patch among their landmarks have a position" {
   set_time_limit(120s)
-  (tool, unit, rounds) =
-    each((Tool.receiver, 1.0, 40), (Tool.compass, 15.0, 4), (Tool.sextant, 15.0, 4))
+  (kind, unit, rounds) = each(
+    (InstrumentKind.receiver, 1.0, 40),
+    (InstrumentKind.compass, 15.0, 4),
+    (InstrumentKind.sextant, 15.0, 4),
+  )
   (columns, rows, roughness) = each((3, 3, 1.0), (5, 5, 2.0), (8, 2, 1.0))
   var rng = random.new(1), confined = 0
   for _ in 0..rounds {
     landmarks = grid(columns, rows).map(place => place + random_point(edit rng) / 500.0)
     quantities = List.filled_by(landmarks.size, index => {
-      tool.aimed_at(landmarks[index], landmarks[(index + 1) % landmarks.size])
+      kind.aimed_at(landmarks[index], landmarks[(index + 1) % landmarks.size])
     })
 
     truth = random_point(edit rng) / 100.0
@@ -209,9 +212,9 @@ test "an offset's sigma doesn't blur a crossing if the readings settle that offs
 }
 
 // Returns two quantities that would describe one curve through `truth`, if there were no offset.
-fn along_one_curve(edit rng: Rng, tool: Tool, truth: Point) -> List<Quantity> {
+fn along_one_curve(edit rng: Rng, kind: InstrumentKind, truth: Point) -> List<Quantity> {
   (landmark, other) = (random_point(edit rng), random_point(edit rng))
-  match tool {
+  match kind {
     :receiver => [:range(landmark), :range(landmark + other * 1e-4)]
     :compass => {
       in_line = truth + (landmark - truth) * (4.0 * rng.float() - 2.0)
@@ -226,9 +229,9 @@ test "giving an offset a sigma that its readings agree with never takes the posi
   var rng = random.new(1), compared = 0
   for round in 0..60 {
     truth = random_point(edit rng)
-    own = readings(along_one_curve(edit rng, Tool.all[round % 3], truth), truth, 0.1)
-    other_tool = Tool.all[rng.below(3)]
-    var crossing = exact(other_tool.quantity(edit rng), truth)
+    own = readings(along_one_curve(edit rng, InstrumentKind.all[round % 3], truth), truth, 0.1)
+    other_kind = InstrumentKind.all[rng.below(3)]
+    var crossing = exact(other_kind.quantity(edit rng), truth)
     if rng.chance(0.3) { crossing.instrument = instrument(2, 0.5) }
     if is_underdetermined(own + [crossing]) { continue }
 
