@@ -25,7 +25,7 @@ These hold with or without instruments.
 - A position may be on a sighted landmark, if the other observations put it there.
 - Mirror images are both returned even if their ellipses overlap. Those that tie come in no promised order.
 - The margin is measured from the best fit to the same observations, even one at infinity.
-- A fit that's over ten times the scene's span away, and could as well be at any greater distance, is only returned beside one whose distance is known, as a transit's is. If there's no other, the verdict is `underdetermined`. A fit that's best at infinity, as for angles of exactly 0, is never returned.
+- A fit that's over ten times the scene's span away, and could as well be at any greater distance, is only returned beside one whose distance is known. So transits keep their position, beside any far crossing. If there's no such other fit, the verdict is `underdetermined`. A fit that's best at infinity, as for angles of exactly 0, is never returned.
 
 ### Conflicts
 - The chi-square test is on the total, so among hundreds of sound observations, one that's a few sigmas out is still used.
@@ -41,12 +41,13 @@ These hold with or without instruments.
 - An observation counts, however rough it is. So a tape with a hopeless bearing or a rough, distant beacon gives a position, whose ellipse is larger than the tape's circle. But a whole curve that an unknown offset leaves is underdetermined even if a rough observation crosses it, unless the observations with no such offset are independent by themselves.
 - A whole curve fits if a fit's 95% region follows it to a landmark or to infinity at both ends, or all the way round a loop that's wider than the instruments' field of landmarks.
 - A region is a patch, and not a curve, if it's under 1.25 times as long as that field, and isn't thin. One as long as the field may be four times as long as it's wide, one half that long eight times, and so on. A curve that's over 5.99 worse than such a patch, in chi-square, is only another position.
-- An offset's sigma counts, however wide it is. It blurs how that instrument's readings cross others, but not how they cross each other.
+- An offset's sigma counts, however wide it is. It blurs how that instrument's readings cross others, but not how they cross each other. Readings that would leave no whole curve with that offset wholly unknown are only underdetermined if they leave one with its sigma.
 
 ### Ellipses and offsets' sigmas
 - If a region is bounded at 95% but endless at the `confidence` that's asked for, its ellipse is a circle of some 1e16 times the scene's span.
 - With instruments, an ellipse is lengthened where its region is over 1.5 times as long on one side. If the region has no far end, that's some 700 times the scene's span or the fix's distance. It's shortened where the region is plainly shorter, and an offset's sigma then comes from how far the offset changes along that region.
 - An offset's sigma is at least a third of the most that the offset changes in the fix's 95% region, or in the parts of its 95% ellipse that are within 25 of its chi-square. But it's never more than the `offset_sigma` that was given.
+- An instrument whose only reading is left out has an offset of 0, give or take its `offset_sigma`.
 - If the position is exactly on the landmark of a lone sighting, its wholly unknown offset has a sigma of 180°.
 
 ### Refusals
